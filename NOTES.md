@@ -1,0 +1,25 @@
+# Notes
+
+## Open questions about the spec
+- **Where does a fixed window begin?** The user lists only lengths. Fixed windows are taken to begin
+  on the clock (each UTC minute, hour or day), and the user may list other offsets. An offset that
+  isn't listed isn't inferred.
+- **Does a refused or failed call use up quota?** It's taken to use none. A call that got past the
+  limiter and was charged, such as one answered with a 404, should be reported as accepted.
+- **Which evidence is "retained"?** Every acceptance and refusal since the learner last started
+  over, including the one that made it start over.
+- **How rare is an "occasional" probe?** A probe that's accepted costs nothing, so probes follow one
+  another until one is refused. It's the refusals that are spaced out.
+
+## Rules that must always hold
+1. Every surviving candidate explains all the retained acceptances and refusals exactly, and none
+   is discarded while some quota would explain them.
+2. A call that isn't marked as a probe is safe under every surviving candidate.
+3. I'm never told to call before a wait that the service asked for is over.
+4. An unrelated error teaches nothing about the quota.
+5. If the service's real limit is on my list, the learner never rules it out, and only probes are
+   ever refused.
+6. The learner starts over exactly when nothing fits, and doesn't forget my recent calls or the
+   service's wait when it does.
+7. I'm never held back from a safe call, or held back for good, and probes don't hammer a service
+   that has just refused me.
