@@ -1,0 +1,50 @@
+// The ways in which a service may group calls when it counts them against its quota.
+
+pub type Length = Duration where it > 0s
+
+// A sliding window always ends at the present. Fixed windows lie end to end, and one of them begins
+// at the given offset from the start of 1970 (UTC).
+pub type Kind = sliding | fixed(Duration)
+
+pub data Window { length: Length, kind: Kind }
+
+Window is Shown {
+  fn text(self) -> Text {
+    match @kind {
+      :sliding => "sliding {@length}"
+      :fixed(offset) if offset == 0s => "fixed {@length}"
+      :fixed(offset) => "fixed {@length} offset by {offset}"
+    }
+  }
+}
+
+// Whether a call that was accepted at `earlier` still counts against the quota at `now`.
+pub spec fn Window.counts(self, earlier: Moment, now: Moment) -> Bool {
+  match @kind {
+    :sliding => now.micros() - earlier.micros() < @length.micros()
+    :fixed(offset) => (now.micros() - offset.micros()).floor_div(@length.micros())
+      == (earlier.micros() - offset.micros()).floor_div(@length.micros())
+  }
+}
+
+// Returns the time at which a call that was accepted at `at` stops counting. It's in microseconds,
+// since it may lie beyond the last Moment.
+pub fn Window.expiry(self, at: Moment) -> Int {
+  claim at.micros() < result <= at.micros() + @length.micros()
+  claim every now: Moment {
+    if now >= at { @counts(at, now) == (now.micros() < result) }
+  }
+
+  elapsed = match @kind {
+    :sliding => 0
+    :fixed(offset) => (at.micros() - offset.micros()).floor_mod(@length.micros())
+  }
+
+  at.micros() - elapsed + @length.micros()
+}
+
+// Calls expire in the order that they were made.
+pub proof fn expires_in_order(window: Window, first: Moment, second: Moment) {
+  require first <= second
+  claim window.expiry(first) <= window.expiry(second)
+}

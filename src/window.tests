@@ -1,0 +1,16 @@
+fn expiry(window: Window, at: Duration) -> Duration { window.expiry(Moment.epoch() + at) * 1us }
+
+test expiry {
+  Window { length: 1m, kind: :sliding }, 59s         => 119s
+  Window { length: 1m, kind: :fixed(0s) }, 59s       => 60s
+  Window { length: 1m, kind: :fixed(0s) }, 60s       => 120s
+  Window { length: 1m, kind: :fixed(0s) }, -1us      => 0s
+  Window { length: 24h, kind: :fixed(8h) }, 7h       => 8h
+  Window { length: 24h, kind: :fixed(8h) }, 8h       => 32h
+  Window { length: 24h, kind: :fixed(-1h) }, 0s      => 23h
+  Window { length: 1m, kind: :fixed(1h + 10s) }, 15s => 70s
+}
+
+expect "{Window { length: 1m, kind: :sliding }}" == "sliding 60s"
+expect "{Window { length: 1m, kind: :fixed(0s) }}" == "fixed 60s"
+expect "{Window { length: 1m, kind: :fixed(5s) }}" == "fixed 60s offset by 5s"
