@@ -5,9 +5,11 @@ pub module
 
 must only panic explicitly
 
+import ./src/ledger
 import ./src/window
 
 pub type Length = window.Length
 
 pub type Window = window.Window
 pub type Kind = window.Kind
+pub type Cost = ledger.Cost

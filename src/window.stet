@@ -42,9 +42,3 @@ pub fn Window.expiry(self, at: Moment) -> Int {
 
   at.micros() - elapsed + @length.micros()
 }
-
-// Calls expire in the order that they were made.
-pub proof fn expires_in_order(window: Window, first: Moment, second: Moment) {
-  require first <= second
-  claim window.expiry(first) <= window.expiry(second)
-}

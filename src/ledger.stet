@@ -1,0 +1,112 @@
+// Remembers recent calls, and says how much of a quota they use up in any window. Each entry has a
+// running total, so a question takes one binary search however many calls there were.
+
+part proofs/ledger
+
+import ./window { Length, Window }
+
+// A call has to cost something, since no quota would explain the refusal of a free one.
+pub type Cost = Int where it >= 1
+
+// A call that the service accepted, or refused for being over the quota.
+pub data Call { at: Moment, cost: Cost, is_accepted: Bool }
+
+// How much of the quota a call uses up.
+pub fn Call.charge(self) -> Int {
+  if @is_accepted { @cost } else { 0 }
+}
+
+// How much of the quota these calls are using at `now`.
+pub spec fn load_of(calls: [Call], window: Window, now: Moment) -> Int {
+  calls.sum(call => if call.is_accepted and window.counts(call.at, now) { call.cost } else { 0 })
+}
+
+type Total = Int where it >= 0
+
+data Entry { at: Moment, spent_before: Total }
+
+pub type Ledger {
+  // The length of the longest window that will be asked about.
+  pub readonly horizon: Length,
+
+  // The total cost of all the calls that were ever accepted.
+  pub readonly spent: Total = 0,
+
+  // The time of the latest call.
+  pub readonly latest: Moment? = none,
+
+  // The entries are the end of the history. The rest of it is beyond the horizon.
+  entries: List<Entry> = [],
+  pub readonly history: ProofOnly<List<Call>> = proof_only([]),
+}
+  claim is_in_order(@history) and @latest == @history.last()?.at
+  claim @spent == total(@history)
+  claim mirrors(@entries, @history)
+  claim if @latest is some(latest) {
+    every i in 0..@history.size - @entries.size { latest - @history[i].at >= @horizon }
+  }
+
+pub fn Ledger.new(horizon: Length) -> Ledger {
+  claim result.horizon == horizon and result.history.is_empty()
+
+  Ledger { horizon }
+}
+
+// Whether `now` is no earlier than any call so far. The ledger can't answer for an earlier time.
+pub fn Ledger.is_current(self, now: Moment) -> Bool {
+  if @latest is some(latest) { now >= latest } else { true }
+}
+
+pub fn Ledger.record(edit self, call: Call) {
+  proved require @is_current(call.at) and call.cost <= Int.max_value() - @spent
+  claim @history == old @history + [call] and @horizon == old @horizon
+
+  @entries.push(Entry { at: call.at, spent_before: @spent })
+  @spent += call.charge()
+  @latest = call.at
+  @history = proof_only(@history + [call])
+
+  // Waiting until half of the entries have expired keeps the cost of moving the rest constant, on
+  // average.
+  middle = @entries.size / 2
+  if call.at - @entries[middle].at >= @horizon { @entries.remove_range(0, middle + 1) }
+}
+
+// Returns how much of the quota is in use at `now`.
+pub fn Ledger.load(self, window: Window, now: Moment) -> Total {
+  proved require @is_current(now) and window.length <= @horizon
+  claim result == load_of(@history, window, now) and result <= @spent
+
+  first = @entries.partition_point(entry => window.expiry(entry.at) <= now.micros())
+  proof load_at_cut(self, window, now, first)
+  if @entries.get(first) is some(entry) { @spent - entry.spent_before } else { 0 }
+}
+
+// Returns the first time from `start` on at which the load is no more than `target`, if no more
+// calls are made. It's in microseconds, since it may lie beyond the last Moment.
+pub fn Ledger.drains_to(self, window: Window, target: Total, start: Moment) -> Int {
+  proved require @is_current(start) and window.length <= @horizon
+  claim result >= start.micros()
+  claim every now: Moment {
+    if now >= start {
+      (load_of(@history, window, now) <= target) == (now.micros() >= result)
+    }
+  }
+
+  // This many entries have to expire first.
+  excess = @entries.partition_point(entry => @spent - entry.spent_before > target)
+  prove every now: Moment {
+    if now >= start {
+      (load_of(@history, window, now) <= target)
+        == (excess == 0 or now.micros() >= window.expiry(@entries[excess - 1].at))
+    }
+  } by {
+    if now >= start {
+      load_at_cut(self, window, now, excess)
+      if excess > 0 { load_at_cut(self, window, now, excess - 1) }
+    }
+  }
+
+  if excess == 0 { return start.micros() }
+  max(start.micros(), window.expiry(@entries[excess - 1].at))
+}

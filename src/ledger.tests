@@ -1,0 +1,36 @@
+const sliding = Window { length: 10s, kind: :sliding }
+const fixed = Window { length: 10s, kind: :fixed(0s) }
+
+fn second(n: Int) -> Moment { Moment.from_seconds(n) }
+
+fn sample() -> Ledger {
+  var ledger = Ledger.new(10s)
+  ledger.record(Call { at: second(4), cost: 1, is_accepted: true })
+  ledger.record(Call { at: second(8), cost: 2, is_accepted: true })
+  ledger.record(Call { at: second(9), cost: 50, is_accepted: false })
+  ledger.record(Call { at: second(12), cost: 4, is_accepted: true })
+  ledger
+}
+
+test "the load is the cost of the accepted calls that are still in the window" {
+  ledger = sample()
+  expect [12, 14, 18, 21, 22].map(n => ledger.load(sliding, second(n))) == [7, 6, 4, 4, 0]
+  expect [12, 19, 20].map(n => ledger.load(fixed, second(n))) == [4, 4, 0]
+}
+
+test "the load drains as the oldest calls expire" {
+  ledger = sample()
+  seconds = [7, 6, 5, 4, 3, 0].map(load => ledger.drains_to(sliding, load, second(13)) / 1_000_000)
+  expect seconds == [13, 14, 18, 18, 22, 22]
+  expect ledger.drains_to(fixed, 4, second(13)) == 13_000_000
+  expect ledger.drains_to(fixed, 3, second(13)) == 20_000_000
+}
+
+test "a long run keeps only the recent calls" {
+  var ledger = Ledger.new(10s)
+  for n in 0..1000 {
+    ledger.record(Call { at: second(n), cost: 1, is_accepted: true })
+    expect ledger.entries.size <= 20
+    expect ledger.load(sliding, second(n)) == min(n + 1, 10)
+  }
+}

@@ -1,0 +1,68 @@
+// Why a binary search of the running totals gives the sum that `load_of` describes.
+
+part of ledger
+
+spec fn total(calls: [Call]) -> Int { calls.sum(call => call.charge()) }
+
+spec fn is_in_order(calls: [Call]) -> Bool {
+  every j in 0..calls.size {
+    every i in 0..j { calls[i].at <= calls[j].at }
+  }
+}
+
+spec fn mirrors(entries: [Entry], history: [Call]) -> Bool {
+  dropped = history.size - entries.size
+  dropped >= 0 and every i, entry in entries {
+    entry.at == history[dropped + i].at and entry.spent_before == total(history[..dropped + i])
+  }
+}
+
+// If a call still counts, then so do all those after it.
+proof fn counting_call(calls: [Call], window: Window, now: Moment, index: Int) {
+  require is_in_order(calls) and 0 <= index < calls.size and calls[calls.size - 1].at <= now
+  require window.counts(calls[index].at, now)
+  claim load_of(calls, window, now) >= total(calls) - total(calls[..index])
+
+  prove every call in calls[index..] { window.counts(call.at, now) }
+  prove load_of(calls[index..], window, now) == total(calls[index..])
+  prove load_of(calls[..index], window, now) >= 0
+}
+
+// If a call has expired, then so have all those before it.
+proof fn expired_calls(calls: [Call], window: Window, now: Moment, count: Int) {
+  require is_in_order(calls) and 0 <= count <= calls.size
+  require count == 0 or (calls[count - 1].at <= now and not window.counts(calls[count - 1].at, now))
+  claim load_of(calls, window, now) <= total(calls) - total(calls[..count])
+
+  prove every call in calls[..count] { not window.counts(call.at, now) }
+  prove load_of(calls[..count], window, now) == 0
+  prove load_of(calls[count..], window, now) <= total(calls[count..])
+}
+
+// What the entries on either side of a cut say about the load.
+proof fn load_at_cut(ledger: Ledger, window: Window, now: Moment, cut: Int) {
+  require ledger.is_current(now) and window.length <= ledger.horizon
+  require 0 <= cut <= ledger.entries.size
+
+  spec load = load_of(ledger.history, window, now)
+  spec rest = if ledger.entries.get(cut) is some(entry) {
+    ledger.spent - entry.spent_before
+  } else {
+    0
+  }
+
+  claim 0 <= rest
+  claim if cut == 0 or window.expiry(ledger.entries[cut - 1].at) <= now.micros() { load <= rest }
+  claim if cut == ledger.entries.size or window.expiry(ledger.entries[cut].at) > now.micros() {
+    load >= rest
+  }
+
+  index = ledger.history.size - ledger.entries.size + cut
+  if cut == 0 or window.expiry(ledger.entries[cut - 1].at) <= now.micros() {
+    expired_calls(ledger.history, window, now, index)
+  }
+
+  if cut < ledger.entries.size and window.expiry(ledger.entries[cut].at) > now.micros() {
+    counting_call(ledger.history, window, now, index)
+  }
+}
