@@ -5,11 +5,15 @@ pub module
 
 must only panic explicitly
 
+import ./src/candidate
 import ./src/ledger
 import ./src/window
+
+pub type Quota = candidate.Quota
 
 pub type Length = window.Length
 
 pub type Window = window.Window
 pub type Kind = window.Kind
 pub type Cost = ledger.Cost
+pub type Candidate = candidate.Candidate

@@ -1,0 +1,88 @@
+// Holds every candidate to the results of the calls, and starts over when none is left.
+
+part proofs/evidence
+
+import ./candidate { Candidate, Quota }
+import ./ledger { Call, Ledger, load_of }
+import ./window { Window }
+
+// Whether a service with this limit would have given each call the result that it got, from the one
+// at `first` on. The calls before that one use up quota too, but their results aren't judged.
+pub spec fn explains(window: Window, quota: Int, calls: [Call], first: Int) -> Bool {
+  every i, call in calls {
+    if i >= first {
+      call.is_accepted == (load_of(calls[..i], window, call.at) + call.cost <= quota)
+    }
+  }
+}
+
+pub spec data Position { index: Int }
+
+pub type Evidence {
+  pub readonly ledger: Ledger,
+
+  // There's one for each window. One that no longer fits stays here for when we start over.
+  pub readonly candidates: List<Candidate>,
+
+  // Where the retained calls begin in the ledger's history.
+  pub readonly first_retained: ProofOnly<Position> = proof_only(Position { index: 0 }),
+}
+  claim every candidate in @candidates { candidate.window.length <= @ledger.horizon }
+  claim 0 <= @first_retained.index <= @ledger.history.size
+  claim any candidate in @candidates { candidate.fits() }
+
+  // The bounds hold just those quotas that explain the retained calls.
+  claim every candidate in @candidates {
+    is_exact(candidate, @ledger.history, @first_retained.index)
+  }
+
+pub spec fn is_exact(candidate: Candidate, calls: [Call], first: Int) -> Bool {
+  every quota: Quota {
+    candidate.admits(quota) == explains(candidate.window, quota, calls, first)
+  }
+}
+
+pub fn Evidence.new(windows: [Window]) -> Evidence {
+  proved require not windows.is_empty()
+  claim result.ledger.history.is_empty() and result.first_retained.index == 0
+  claim result.candidates == windows.map(window => Candidate { window })
+
+  var horizon = windows[0].length
+  for window in windows { horizon = max(horizon, window.length) }
+  Evidence { ledger: Ledger.new(horizon), candidates: windows.map(window => Candidate { window }) }
+}
+
+// Learns from a call. Returns true if that left no candidate, so that it had to start over.
+pub fn Evidence.add(edit self, call: Call) -> Bool {
+  proved require @ledger.is_current(call.at) and call.cost <= Int.max_value() - @ledger.spent
+  claim @ledger.history == old @ledger.history + [call]
+  claim @candidates.size == old @candidates.size
+  claim every i, candidate in @candidates { candidate.window == (old @candidates)[i].window }
+  claim @first_retained.index
+    == if result { old @ledger.history.size } else { old @first_retained.index }
+  claim result == every candidate in old @candidates {
+    every quota: Quota {
+      not explains(candidate.window, quota, @ledger.history, old @first_retained.index)
+    }
+  }
+
+  var narrowed = @candidates.map(candidate => narrow(candidate, @ledger, call))
+  starts_over = not narrowed.any(candidate => candidate.fits())
+  if starts_over {
+    // The ledger is kept, because the service is still counting the calls in it.
+    narrowed =
+      @candidates.map(candidate => narrow(Candidate { window: candidate.window }, @ledger, call))
+    @first_retained = proof_only(Position { index: @ledger.history.size })
+  }
+
+  @candidates = narrowed
+  @ledger.record(call)
+  starts_over
+}
+
+fn narrow(candidate: Candidate, ledger: Ledger, call: Call) -> Candidate {
+  proved require ledger.is_current(call.at) and call.cost <= Int.max_value() - ledger.spent
+  proved require candidate.window.length <= ledger.horizon
+
+  candidate.narrowed(call, ledger.load(candidate.window, call.at))
+}
