@@ -1,19 +1,130 @@
 // Infers a remote service's unpublished quota and window from the calls that it accepts and
 // refuses, and paces calls just under the limits that still fit.
+//
+// A Learner never reads the clock, sleeps or makes a call. Its user does those, and reports back.
 
 pub module
 
 must only panic explicitly
 
 import ./src/candidate
-import ./src/ledger
+import ./src/evidence { Evidence, explains }
+import ./src/ledger { Call }
 import ./src/window
 
+pub type Candidate = candidate.Candidate
 pub type Quota = candidate.Quota
-
-pub type Length = window.Length
-
+pub type Cost = ledger.Cost
 pub type Window = window.Window
 pub type Kind = window.Kind
-pub type Cost = ledger.Cost
-pub type Candidate = candidate.Candidate
+pub type Length = window.Length
+
+pub data Options {
+  // Where a fixed window might begin, measured from the start of 1970 (UTC). Each length gets a
+  // fixed candidate for each offset. With 0s, they begin on the minute, the hour and so on.
+  fixed_offsets: List<Duration> = [0s],
+}
+
+pub type SetupError = no_lengths | length_not_positive(Duration)
+
+SetupError is Shown {
+  fn text(self) -> Text {
+    match self {
+      :no_lengths => "at least one window length is needed"
+      :length_not_positive(length) => "a window can't be {length} long"
+    }
+  }
+}
+
+// - accepted: the call got past the rate limiter and was charged, whatever happened to it next.
+// - refused: the call was turned away for being over the quota, as with HTTP 429.
+// - unrelated_error: anything else, such as a lost connection.
+pub type Outcome = accepted | refused | unrelated_error
+
+pub type ReportError = out_of_order(Moment) | total_cost_too_large
+
+ReportError is Shown {
+  fn text(self) -> Text {
+    match self {
+      :out_of_order(latest) => "a later call, at {latest}, has already been reported"
+      :total_cost_too_large => "the total cost of the calls doesn't fit in an Int"
+    }
+  }
+}
+
+pub type Learner {
+  evidence: Evidence,
+
+  // How many times nothing fitted, so that the learner started over.
+  pub readonly restarts: Int = 0,
+}
+
+// Starts with a sliding and a fixed candidate for each of the plausible window lengths.
+pub fn Learner.new(lengths: [Duration], options: Options = Options {}) -> Learner fails SetupError {
+  var windows = List<Window>()
+  for length in lengths {
+    if length <= 0s { fail :length_not_positive(length) }
+    windows.push_unique(Window { length, kind: :sliding })
+    for offset in options.fixed_offsets {
+      windows.push_unique(Window { length, kind: :fixed(offset) })
+    }
+  }
+
+  if windows.is_empty() { fail :no_lengths }
+  Learner { evidence: Evidence.new(windows) }
+}
+
+// Returns the candidates that the evidence hasn't contradicted. There's always at least one.
+pub fn Learner.survivors(self) -> List<Candidate> {
+  claim not result.is_empty()
+
+  // Each one's bounds hold just the quotas that explain the retained calls.
+  claim every survivor in result {
+    survivor.admits(survivor.lower) and every quota: Quota {
+      survivor.admits(quota) == @is_explained_by(survivor.window, quota)
+    }
+  }
+
+  // No window is left out if some quota would explain them.
+  claim every candidate in @evidence.candidates {
+    every quota: Quota {
+      if @is_explained_by(candidate.window, quota) { result.has(candidate) }
+    }
+  }
+
+  @evidence.candidates.filter(candidate => candidate.fits())
+}
+
+// Tells the learner how a call went. `at` is best taken when the answer arrives.
+//
+// Acceptances and refusals have to be reported in order of time, since each is judged by the calls
+// before it. A report that fails teaches nothing.
+pub fn Learner.report(edit self, at: Moment, cost: Cost, outcome: Outcome) fails ReportError {
+  spec teaches = outcome is not :unrelated_error
+
+  claim fails
+    == (teaches
+      and (not old @evidence.ledger.is_current(at)
+        or old @evidence.ledger.spent + cost > Int.max_value()))
+  claim if succeeds and teaches {
+    @history() == (old self).history() + [Call { at, cost, is_accepted: outcome is :accepted }]
+  } else {
+    identical(self, old self)
+  }
+
+  if outcome is :unrelated_error { return }
+  if @evidence.ledger.latest is some(latest) and at < latest { fail :out_of_order(latest) }
+  if cost > Int.max_value() - @evidence.ledger.spent { fail :total_cost_too_large }
+  if @evidence.add(Call { at, cost, is_accepted: outcome is :accepted }) { @restarts += 1 }
+}
+
+// The claims above are written in terms of these definitions.
+
+// Every acceptance and refusal that has been reported.
+spec fn Learner.history(self) -> [Call] { @evidence.ledger.history }
+
+// Whether a service with this limit would have accepted and refused just the retained calls that
+// the real one did.
+pub spec fn Learner.is_explained_by(self, window: Window, quota: Int) -> Bool {
+  explains(window, quota, @history(), @evidence.first_retained.index)
+}
