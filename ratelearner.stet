@@ -55,6 +55,9 @@ ReportError is Shown {
 pub type Learner {
   evidence: Evidence,
 
+  // The latest time until which the service has asked us to wait.
+  pub readonly wait_until: Moment? = none,
+
   // How many times nothing fitted, so that the learner started over.
   pub readonly restarts: Int = 0,
 }
@@ -95,11 +98,13 @@ pub fn Learner.survivors(self) -> List<Candidate> {
   @evidence.candidates.filter(candidate => candidate.fits())
 }
 
-// Tells the learner how a call went. `at` is best taken when the answer arrives.
+// Tells the learner how a call went. `at` is best taken when the answer arrives. `wait` is how
+// long from then the service asked to be left alone, as in a Retry-After header.
 //
 // Acceptances and refusals have to be reported in order of time, since each is judged by the calls
-// before it. A report that fails teaches nothing.
-pub fn Learner.report(edit self, at: Moment, cost: Cost, outcome: Outcome) fails ReportError {
+// before it. A report that fails teaches nothing, but its wait is still honored.
+pub fn Learner.report(edit self, at: Moment, cost: Cost, outcome: Outcome, wait: Duration = 0s)
+    fails ReportError {
   spec teaches = outcome is not :unrelated_error
 
   claim fails
@@ -109,13 +114,40 @@ pub fn Learner.report(edit self, at: Moment, cost: Cost, outcome: Outcome) fails
   claim if succeeds and teaches {
     @history() == (old self).history() + [Call { at, cost, is_accepted: outcome is :accepted }]
   } else {
-    identical(self, old self)
+    identical(self, Learner { ..old self, wait_until: @wait_until })
+  }
+
+  // This call's wait is in force, and so are all the earlier ones.
+  claim every now: Moment {
+    @is_waiting(now) == ((old self).is_waiting(now) or (wait > 0s and now < at + wait))
+  }
+
+  if wait > 0s {
+    @wait_until = max(at + wait, @wait_until else { at + wait })
   }
 
   if outcome is :unrelated_error { return }
   if @evidence.ledger.latest is some(latest) and at < latest { fail :out_of_order(latest) }
   if cost > Int.max_value() - @evidence.ledger.spent { fail :total_cost_too_large }
   if @evidence.add(Call { at, cost, is_accepted: outcome is :accepted }) { @restarts += 1 }
+}
+
+// Returns the earliest time from `now` on at which a call is safe under every survivor. Returns
+// none if only a probe could show that a call of this cost is ever allowed.
+pub fn Learner.next_safe_call(self, now: Moment, cost: Cost = 1) -> Moment? {
+  claim if result is some(first) { first >= now and @may_call(first) }
+  claim every at: Moment {
+    if at >= now and @may_call(at) {
+      @is_safe(at, cost) == (result is some(first) and at >= first)
+    }
+  }
+
+  @evidence.first_safe(@first_allowed(now), cost)
+}
+
+// If the clock has gone back, this waits for it to catch up, so that the call can be reported.
+fn Learner.first_allowed(self, now: Moment) -> Moment {
+  max(now, max(@evidence.ledger.latest else now, @wait_until else now))
 }
 
 // The claims above are written in terms of these definitions.
@@ -128,3 +160,13 @@ spec fn Learner.history(self) -> [Call] { @evidence.ledger.history }
 pub spec fn Learner.is_explained_by(self, window: Window, quota: Int) -> Bool {
   explains(window, quota, @history(), @evidence.first_retained.index)
 }
+
+// Whether a wait that the service asked for is still running.
+pub spec fn Learner.is_waiting(self, now: Moment) -> Bool { @wait_until is some(end) and now < end }
+
+pub spec fn Learner.may_call(self, now: Moment) -> Bool {
+  not @is_waiting(now) and @evidence.ledger.is_current(now)
+}
+
+// Whether a call would stay within the lower bound of every survivor.
+pub spec fn Learner.is_safe(self, now: Moment, cost: Cost) -> Bool { @evidence.is_safe(now, cost) }

@@ -48,3 +48,46 @@ test "a report that's late or too large fails, and changes nothing" {
   expect learner.report(after(50s), Int.max_value() - 1, outcome) fails :total_cost_too_large
   expect learner.knowledge() == after_a_burst().knowledge()
 }
+
+test "a safe call waits for the slowest survivor" {
+  var learner = after_a_burst()
+  expect learner.next_safe_call(after(50s)) == after(110s)
+  expect learner.next_safe_call(after(200s), 2) == after(200s)
+
+  // This rules out the sliding minute.
+  learner.report(after(51s), 1, :refused)
+  learner.report(after(60s), 1, :accepted)
+  expect learner.next_safe_call(after(60s)) == after(60s)
+  expect learner.next_safe_call(after(60s), 2) == after(120s)
+}
+
+test "no call is safe if it costs more than has ever been accepted" {
+  expect Learner.new([1s]).next_safe_call(after(0s)) is none
+  expect after_a_burst().next_safe_call(after(1000h), 3) is none
+}
+
+test "a wait is honored whatever the outcome, and a shorter one doesn't cancel it" {
+  var learner = after_a_burst()
+  learner.report(after(50s), 1, each(Outcome.all), wait: 1h)
+  learner.report(after(50s), 1, :unrelated_error, wait: each(-1h, 0s, 1s))
+  expect learner.next_safe_call(after(50s)) == after(1h + 50s)
+}
+
+test "a wait is honored even if its report fails" {
+  var learner = after_a_burst()
+  expect learner.report(after(0s), 1, :refused, wait: 1h) fails :out_of_order(_)
+  expect learner.next_safe_call(after(50s)) == after(1h)
+}
+
+test "a clock that has gone back is waited for" {
+  var learner = after_a_burst()
+  learner.report(after(200s), 1, :accepted)
+  expect learner.next_safe_call(after(0s)) == after(200s)
+}
+
+test "no call is safe if its window outlasts the last Moment" {
+  var learner = Learner.new([1h])
+  last = after(Duration.from_seconds(Int.max_value()))
+  learner.report(last - 1s, 1, :accepted)
+  expect learner.next_safe_call(last) is none
+}

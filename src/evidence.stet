@@ -3,7 +3,7 @@
 part proofs/evidence
 
 import ./candidate { Candidate, Quota }
-import ./ledger { Call, Ledger, load_of }
+import ./ledger { Call, Cost, Ledger, load_of }
 import ./window { Window }
 
 // Whether a service with this limit would have given each call the result that it got, from the one
@@ -85,4 +85,44 @@ fn narrow(candidate: Candidate, ledger: Ledger, call: Call) -> Candidate {
   proved require candidate.window.length <= ledger.horizon
 
   candidate.narrowed(call, ledger.load(candidate.window, call.at))
+}
+
+// Whether every limit that still fits would accept this call.
+pub spec fn Evidence.is_safe(self, now: Moment, cost: Cost) -> Bool {
+  every candidate in @candidates {
+    if candidate.fits() {
+      load_of(@ledger.history, candidate.window, now) + cost <= candidate.lower
+    }
+  }
+}
+
+// Returns the first time from `start` on at which a call is safe, or none if it never will be.
+pub fn Evidence.first_safe(self, start: Moment, cost: Cost) -> Moment? {
+  proved require @ledger.is_current(start)
+  claim if result is some(first) { first >= start }
+  claim every now: Moment {
+    if now >= start {
+      @is_safe(now, cost) == (result is some(first) and now >= first)
+    }
+  }
+
+  var micros = start.micros()
+  for index, candidate in @candidates {
+    invariant micros >= start.micros()
+    invariant every now: Moment {
+      if now >= start {
+        (now.micros() >= micros) == every done in @candidates[..index] {
+          if done.fits() {
+            load_of(@ledger.history, done.window, now) + cost <= done.lower
+          }
+        }
+      }
+    }
+
+    if not candidate.fits() { continue }
+    if cost > candidate.lower { return none }
+    micros = max(micros, @ledger.drains_to(candidate.window, candidate.lower - cost, start))
+  }
+
+  Moment.checked_from_micros(micros)
 }

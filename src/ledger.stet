@@ -18,6 +18,8 @@ pub fn Call.charge(self) -> Int {
 
 // How much of the quota these calls are using at `now`.
 pub spec fn load_of(calls: [Call], window: Window, now: Moment) -> Int {
+  claim result >= 0
+
   calls.sum(call => if call.is_accepted and window.counts(call.at, now) { call.cost } else { 0 })
 }
 
