@@ -10,6 +10,7 @@ must only panic explicitly
 import ./src/candidate
 import ./src/evidence { Evidence, explains }
 import ./src/ledger { Call }
+import ./src/probing { Probing }
 import ./src/window
 
 pub type Candidate = candidate.Candidate
@@ -23,15 +24,21 @@ pub data Options {
   // Where a fixed window might begin, measured from the start of 1970 (UTC). Each length gets a
   // fixed candidate for each offset. With 0s, they begin on the minute, the hour and so on.
   fixed_offsets: List<Duration> = [0s],
+
+  // After a refusal, probes stop for a while. The pause doubles with each further refusal, and goes
+  // back to the shortest when a probe is accepted or the learner starts over.
+  shortest_pause: Duration = 1s,
+  longest_pause: Duration = 10m,
 }
 
-pub type SetupError = no_lengths | length_not_positive(Duration)
+pub type SetupError = no_lengths | length_not_positive(Duration) | invalid_pauses
 
 SetupError is Shown {
   fn text(self) -> Text {
     match self {
       :no_lengths => "at least one window length is needed"
       :length_not_positive(length) => "a window can't be {length} long"
+      :invalid_pauses => "shortest_pause has to be positive, and no longer than longest_pause"
     }
   }
 }
@@ -52,8 +59,16 @@ ReportError is Shown {
   }
 }
 
+pub data Plan {
+  at: Moment,
+
+  // Whether some survivor might refuse the call. It's made anyway, to learn more.
+  is_probe: Bool,
+}
+
 pub type Learner {
   evidence: Evidence,
+  probing: Probing,
 
   // The latest time until which the service has asked us to wait.
   pub readonly wait_until: Moment? = none,
@@ -74,7 +89,11 @@ pub fn Learner.new(lengths: [Duration], options: Options = Options {}) -> Learne
   }
 
   if windows.is_empty() { fail :no_lengths }
-  Learner { evidence: Evidence.new(windows) }
+  if not (0s < options.shortest_pause <= options.longest_pause) { fail :invalid_pauses }
+  Learner {
+    evidence: Evidence.new(windows),
+    probing: Probing.new(options.shortest_pause, options.longest_pause),
+  }
 }
 
 // Returns the candidates that the evidence hasn't contradicted. There's always at least one.
@@ -117,6 +136,11 @@ pub fn Learner.report(edit self, at: Moment, cost: Cost, outcome: Outcome, wait:
     identical(self, Learner { ..old self, wait_until: @wait_until })
   }
 
+  claim @probing.last_refusal
+    == if succeeds and outcome is :refused { some(at) } else { old @probing.last_refusal }
+  claim @probing.shortest_pause == old @probing.shortest_pause
+    and @probing.longest_pause == old @probing.longest_pause
+
   // This call's wait is in force, and so are all the earlier ones.
   claim every now: Moment {
     @is_waiting(now) == ((old self).is_waiting(now) or (wait > 0s and now < at + wait))
@@ -129,7 +153,52 @@ pub fn Learner.report(edit self, at: Moment, cost: Cost, outcome: Outcome, wait:
   if outcome is :unrelated_error { return }
   if @evidence.ledger.latest is some(latest) and at < latest { fail :out_of_order(latest) }
   if cost > Int.max_value() - @evidence.ledger.spent { fail :total_cost_too_large }
-  if @evidence.add(Call { at, cost, is_accepted: outcome is :accepted }) { @restarts += 1 }
+
+  is_accepted = outcome is :accepted
+  is_lucky = is_accepted and @evidence.first_safe(at, cost) != at
+  starts_over = @evidence.add(Call { at, cost, is_accepted })
+  if starts_over { @restarts += 1 }
+  if not is_accepted { @probing.note_refusal(at) }
+  if is_lucky or starts_over { @probing.note_surprise() }
+}
+
+// Returns the earliest sensible time for a call: as soon as it's safe, or sooner if a probe is due.
+// Nothing is reserved, so ask again after each report.
+pub fn Learner.next_call(self, now: Moment, cost: Cost = 1) -> Plan {
+  claim result.at >= now and @may_call(result.at)
+  claim result.is_probe == not @is_safe(result.at, cost)
+
+  // A safe call stays safe if it's made late.
+  claim every later: Moment {
+    if later >= result.at and not result.is_probe { @is_safe(later, cost) }
+  }
+
+  // No safe time is passed over.
+  claim every sooner: Moment {
+    if now <= sooner < result.at and @may_call(sooner) { not @is_safe(sooner, cost) }
+  }
+
+  // A probe keeps its distance from the last refusal.
+  claim if result.is_probe and @probing.last_refusal is some(last) {
+    result.at >= last + @probing.shortest_pause
+  }
+
+  // Only a recent refusal can make the learner hold a call back.
+  claim every sooner: Moment {
+    if now <= sooner < result.at and @may_call(sooner) {
+      @probing.last_refusal is some(last) and result.at <= last + @probing.longest_pause
+    }
+  }
+
+  start = @first_allowed(now)
+  safe = @evidence.first_safe(start, cost)
+  probe =
+    @probing.next_probe(start, @evidence.first_possible(start, cost), @evidence.shortest_window())
+  if safe is some(at) and at <= probe {
+    Plan { at, is_probe: false }
+  } else {
+    Plan { at: probe, is_probe: true }
+  }
 }
 
 // Returns the earliest time from `now` on at which a call is safe under every survivor. Returns

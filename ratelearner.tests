@@ -91,3 +91,55 @@ test "no call is safe if its window outlasts the last Moment" {
   learner.report(last - 1s, 1, :accepted)
   expect learner.next_safe_call(last) is none
 }
+
+fn safe_at(elapsed: Duration) -> Plan { Plan { at: after(elapsed), is_probe: false } }
+fn probe_at(elapsed: Duration) -> Plan { Plan { at: after(elapsed), is_probe: true } }
+
+test "the pauses are checked" {
+  expect Learner.new([1s], Options { shortest_pause: each(0s, -1s, 11m) }) fails :invalid_pauses
+}
+
+test "until a call is refused, none is held back" {
+  var learner = Learner.new([1s])
+  for _ in 0..5 {
+    expect learner.next_call(after(0s)) == probe_at(0s)
+    learner.report(after(0s), 1, :accepted)
+  }
+
+  expect learner.next_call(after(1s), 5) == safe_at(1s)
+  expect learner.next_call(after(1s), 6) == probe_at(1s)
+}
+
+test "each probe comes when the next survivor would allow it" {
+  var learner = after_a_burst()
+  expect learner.next_call(after(50s)) == probe_at(51s)
+  learner.report(after(51s), 1, :refused)
+  expect learner.next_call(after(51s)) == probe_at(60s)
+  learner.report(after(60s), 1, :refused)
+  expect learner.next_call(after(60s)) == safe_at(110s)
+}
+
+test "a probe honors a wait too" {
+  var learner = after_a_burst()
+  learner.report(after(50s), 1, :refused, wait: 5s)
+  expect learner.next_call(after(50s)) == probe_at(55s)
+}
+
+test "a wait outlasts starting over" {
+  var learner = after_a_burst()
+  learner.report(after(50s), 1, :unrelated_error, wait: 1h)
+  learner.report(after(50s), 1, :accepted)
+  expect learner.restarts == 1 and learner.next_call(after(50s)) == safe_at(1h + 50s)
+}
+
+test "a service that refuses everything is tried less and less often" {
+  var learner = Learner.new([1s, 1h], Options { longest_pause: 20s })
+  var now = after(0s), seconds = List<Int>()
+  for _ in 0..8 {
+    now = learner.next_call(now).at
+    seconds.push(now.seconds())
+    learner.report(now, 1, :refused)
+  }
+
+  expect seconds == [0, 1, 3, 7, 15, 31, 51, 71]
+}

@@ -126,3 +126,30 @@ pub fn Evidence.first_safe(self, start: Moment, cost: Cost) -> Moment? {
 
   Moment.checked_from_micros(micros)
 }
+
+// Returns the first time from `start` on at which some limit that still fits would accept a call,
+// or none if none ever would.
+pub fn Evidence.first_possible(self, start: Moment, cost: Cost) -> Moment? {
+  proved require @ledger.is_current(start)
+
+  var first = Int.max_value()
+  for candidate in @candidates {
+    if not candidate.fits() { continue }
+    upper = candidate.upper else return start
+    if cost <= upper {
+      first = min(first, @ledger.drains_to(candidate.window, upper - cost, start))
+    }
+  }
+
+  Moment.checked_from_micros(first)
+}
+
+// Returns the length of the shortest window that still fits.
+pub fn Evidence.shortest_window(self) -> Duration {
+  var shortest = @ledger.horizon
+  for candidate in @candidates {
+    if candidate.fits() { shortest = min(shortest, candidate.window.length) }
+  }
+
+  shortest
+}

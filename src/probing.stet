@@ -1,0 +1,45 @@
+// Decides when a call that isn't known to be safe is worth the risk. An accepted probe costs
+// nothing, so probes are held back only by refusals.
+
+pub type Probing {
+  pub readonly shortest_pause: Duration,
+  pub readonly longest_pause: Duration,
+
+  // No probe is made until this long after the last refusal.
+  pause: Duration,
+  pub readonly last_refusal: Moment? = none,
+} where 0s < shortest_pause <= pause <= longest_pause
+
+pub fn Probing.new(shortest_pause: Duration, longest_pause: Duration) -> Probing {
+  proved require 0s < shortest_pause <= longest_pause
+
+  Probing { shortest_pause, longest_pause, pause: shortest_pause }
+}
+
+pub fn Probing.note_refusal(edit self, at: Moment) {
+  // Calls that were refused together count as one, or a single burst would reach the longest pause.
+  if @last_refusal is some(last) and at >= last + @pause {
+    @pause = min(@pause * 2, @longest_pause)
+  }
+
+  @last_refusal = at
+}
+
+// Goes back to the shortest pause, because there's more to learn than we thought.
+pub fn Probing.note_surprise(edit self) { @pause = @shortest_pause }
+
+// Returns the time for a probe, from `start` on. `possible` is the first time at which some
+// survivor might accept it, and `shortest_window` is the length of the shortest survivor's window.
+pub fn Probing.next_probe(
+  self,
+  start: Moment,
+  possible: Moment?,
+  shortest_window: Duration,
+) -> Moment {
+  last = @last_refusal else return start
+
+  // A probe that every survivor would refuse is the only way to find that the quota has been
+  // raised. It waits for at least one window, unless that's longer than the longest pause.
+  recheck = last + shortest_window.clamp(@pause, @longest_pause)
+  max(start, max(last + @pause, min(possible else recheck, recheck)))
+}
