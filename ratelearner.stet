@@ -192,8 +192,7 @@ pub fn Learner.next_call(self, now: Moment, cost: Cost = 1) -> Plan {
 
   start = @first_allowed(now)
   safe = @evidence.first_safe(start, cost)
-  probe =
-    @probing.next_probe(start, @evidence.first_possible(start, cost), @evidence.shortest_window())
+  probe = @probing.next_probe(start, @evidence.first_possible(start, cost))
   if safe is some(at) and at <= probe {
     Plan { at, is_probe: false }
   } else {

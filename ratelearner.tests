@@ -114,9 +114,18 @@ test "each probe comes when the next survivor would allow it" {
   var learner = after_a_burst()
   expect learner.next_call(after(50s)) == probe_at(51s)
   learner.report(after(51s), 1, :refused)
-  expect learner.next_call(after(51s)) == probe_at(60s)
-  learner.report(after(60s), 1, :refused)
-  expect learner.next_call(after(60s)) == safe_at(110s)
+  learner.report(after(55s), 1, :refused)
+  expect learner.next_call(after(55s)) == probe_at(60s)
+  for elapsed in [60s, 80s] { learner.report(after(elapsed), 1, :refused) }
+  expect learner.next_call(after(80s)) == safe_at(110s)
+}
+
+test "a long window that's left by a passing fault doesn't stall the caller" {
+  var learner = Learner.new([1s, 1h])
+  learner.report(after(0s), 1, :accepted)
+  learner.report(after(1s), 1, :refused)
+  expect learner.summary() == "1 per sliding 3600s, 1 per fixed 3600s"
+  expect learner.next_call(after(1s)) == probe_at(5s)
 }
 
 test "a probe honors a wait too" {
@@ -141,5 +150,5 @@ test "a service that refuses everything is tried less and less often" {
     learner.report(now, 1, :refused)
   }
 
-  expect seconds == [0, 1, 3, 7, 15, 31, 51, 71]
+  expect seconds == [0, 4, 12, 28, 48, 68, 88, 108]
 }

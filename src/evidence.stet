@@ -143,13 +143,3 @@ pub fn Evidence.first_possible(self, start: Moment, cost: Cost) -> Moment? {
 
   Moment.checked_from_micros(first)
 }
-
-// Returns the length of the shortest window that still fits.
-pub fn Evidence.shortest_window(self) -> Duration {
-  var shortest = @ledger.horizon
-  for candidate in @candidates {
-    if candidate.fits() { shortest = min(shortest, candidate.window.length) }
-  }
-
-  shortest
-}

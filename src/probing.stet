@@ -1,6 +1,9 @@
 // Decides when a call that isn't known to be safe is worth the risk. An accepted probe costs
 // nothing, so probes are held back only by refusals.
 
+// How many pauses a probe may wait for a time at which it has a chance.
+const patience = 4
+
 pub type Probing {
   pub readonly shortest_pause: Duration,
   pub readonly longest_pause: Duration,
@@ -29,17 +32,12 @@ pub fn Probing.note_refusal(edit self, at: Moment) {
 pub fn Probing.note_surprise(edit self) { @pause = @shortest_pause }
 
 // Returns the time for a probe, from `start` on. `possible` is the first time at which some
-// survivor might accept it, and `shortest_window` is the length of the shortest survivor's window.
-pub fn Probing.next_probe(
-  self,
-  start: Moment,
-  possible: Moment?,
-  shortest_window: Duration,
-) -> Moment {
+// survivor might accept it.
+pub fn Probing.next_probe(self, start: Moment, possible: Moment?) -> Moment {
   last = @last_refusal else return start
 
-  // A probe that every survivor would refuse is the only way to find that the quota has been
-  // raised. It waits for at least one window, unless that's longer than the longest pause.
-  recheck = last + shortest_window.clamp(@pause, @longest_pause)
+  // A probe that every survivor would refuse is the only way to find that they're all wrong. Its
+  // time doesn't depend on their windows, or a wrong one of an hour could stall us for that long.
+  recheck = last + min(@pause * patience, @longest_pause)
   max(start, max(last + @pause, min(possible else recheck, recheck)))
 }

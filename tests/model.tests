@@ -1,10 +1,10 @@
 // Compares the learner with a model that's written from the spec. The model forgets no call, keeps
 // no bounds, and tries every quota and every second in turn.
-import ratelearner { Learner, Options, Outcome }
+import ratelearner { Learner, Options, Outcome, Plan }
 
 const lengths = [2, 5]
 const offsets = [0, 3]
-const shortest_pause = 2
+const shortest_pause = 1
 const longest_pause = 9
 
 // No generated run spends this much, so it stands for all the larger quotas too.
@@ -19,6 +19,7 @@ type Model {
   first_retained: Int = 0,
   restarts: Int = 0,
   wait_ends: List<Int> = [],
+  pause: Int = shortest_pause,
 }
 
 fn guesses() -> List<Guess> {
@@ -55,13 +56,31 @@ fn Model.survivors(self) -> List<Survivor> {
   })
 }
 
+// Returns what each limit that still fits would do with a call.
+fn Model.verdicts(self, survivors: [Survivor], at: Int, cost: Int) -> List<Bool> {
+  survivors.flat_map(survivor => {
+    needed = survivor.guess.used(@calls, at) + cost
+    survivor.quotas.map(quota => needed <= quota)
+  })
+}
+
+fn Model.last_refusal(self) -> Int? { @calls.last_where(call => not call.is_accepted)?.at }
+
 fn Model.report(edit self, at: Int, cost: Int, outcome: Outcome, wait: Int) {
   @wait_ends.push(at + wait)
-  if outcome is :unrelated_error { return }
+  match outcome {
+    :unrelated_error => return
+    :accepted => if @verdicts(@survivors(), at, cost).has(false) { @pause = shortest_pause }
+    :refused => if @last_refusal() is some(last) and at - last >= @pause {
+      @pause = min(2 * @pause, longest_pause)
+    }
+  }
+
   @calls.push(Seen { at, cost, is_accepted: outcome is :accepted })
   if @survivors().is_empty() {
     @first_retained = @calls.size - 1
     @restarts += 1
+    @pause = shortest_pause
   }
 }
 
@@ -81,33 +100,17 @@ fn Model.check_plan(self, learner: Learner, now: Int, cost: Int) {
   survivors = @survivors()
   start = max(now, @wait_ends.max() else now)
   seconds = List.filled_by(longest_pause + 1, n => start + n)
-  safe = seconds.filter(at => survivors.all(each_one => {
-    each_one.quotas.all(quota => each_one.guess.used(@calls, at) + cost <= quota)
-  }))
-
-  possible = seconds.filter(at => survivors.any(each_one => {
-    each_one.quotas.any(quota => each_one.guess.used(@calls, at) + cost <= quota)
-  }))
-
+  safe = seconds.filter(at => not @verdicts(survivors, at, cost).has(false))
   expect learner.next_safe_call(Moment.from_seconds(now), cost)?.seconds() == safe.first()
 
-  plan = learner.next_call(Moment.from_seconds(now), cost)
-  at = plan.at.seconds()
-  expect plan.at == Moment.from_seconds(at) and at >= start
-  expect plan.is_probe == not safe.has(at) and safe.all(other => other >= at)
+  sensible = seconds.filter(at => {
+    last = @last_refusal() else return true
+    has_chance = @verdicts(survivors, at, cost).has(true)
+    safe.has(at) or at - last >= if has_chance { @pause } else { min(4 * @pause, longest_pause) }
+  })
 
-  refusal = @calls.last_where(call => not call.is_accepted) else {
-    expect at == start
-    return
-  }
-
-  expect at <= max(start, refusal.at + longest_pause)
-  if plan.is_probe {
-    expect at >= refusal.at + shortest_pause
-
-    // A probe that's expected to fail waits for a whole window.
-    expect possible.has(at) or survivors.any(each_one => at >= refusal.at + each_one.guess.length)
-  }
+  expect learner.next_call(Moment.from_seconds(now), cost)
+    == Plan { at: Moment.from_seconds(sensible[0]), is_probe: not safe.has(sensible[0]) }
 }
 
 type Small = Int where 0 <= it <= 3
