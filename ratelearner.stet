@@ -25,19 +25,24 @@ pub data Options {
   // fixed candidate for each offset. With 0s, they begin on the minute, the hour and so on.
   fixed_offsets: List<Duration> = [0s],
 
+  // How far the service's clock may be from ours, either way. Calls are paced as if a fixed window
+  // might end that much sooner or later. What's learned still goes by the times as reported.
+  clock_skew: Duration = 0s,
+
   // After a refusal, probes stop for a while. The pause doubles with each further refusal, and goes
   // back to the shortest when a probe is accepted or the learner starts over.
   shortest_pause: Duration = 1s,
   longest_pause: Duration = 10m,
 }
 
-pub type SetupError = no_lengths | length_not_positive(Duration) | invalid_pauses
+pub type SetupError = no_lengths | length_not_positive(Duration) | negative_skew | invalid_pauses
 
 SetupError is Shown {
   fn text(self) -> Text {
     match self {
       :no_lengths => "at least one window length is needed"
       :length_not_positive(length) => "a window can't be {length} long"
+      :negative_skew => "clock_skew can't be negative"
       :invalid_pauses => "shortest_pause has to be positive, and no longer than longest_pause"
     }
   }
@@ -89,9 +94,10 @@ pub fn Learner.new(lengths: [Duration], options: Options = Options {}) -> Learne
   }
 
   if windows.is_empty() { fail :no_lengths }
+  if options.clock_skew < 0s { fail :negative_skew }
   if not (0s < options.shortest_pause <= options.longest_pause) { fail :invalid_pauses }
   Learner {
-    evidence: Evidence.new(windows),
+    evidence: Evidence.new(windows, options.clock_skew),
     probing: Probing.new(options.shortest_pause, options.longest_pause),
   }
 }
@@ -155,7 +161,7 @@ pub fn Learner.report(edit self, at: Moment, cost: Cost, outcome: Outcome, wait:
   if cost > Int.max_value() - @evidence.ledger.spent { fail :total_cost_too_large }
 
   is_accepted = outcome is :accepted
-  is_lucky = is_accepted and @evidence.first_safe(at, cost) != at
+  is_lucky = is_accepted and @evidence.is_risky(at, cost)
   starts_over = @evidence.add(Call { at, cost, is_accepted })
   if starts_over { @restarts += 1 }
   if not is_accepted { @probing.note_refusal(at) }
@@ -166,16 +172,20 @@ pub fn Learner.report(edit self, at: Moment, cost: Cost, outcome: Outcome, wait:
 // Nothing is reserved, so ask again after each report.
 pub fn Learner.next_call(self, now: Moment, cost: Cost = 1) -> Plan {
   claim result.at >= now and @may_call(result.at)
-  claim result.is_probe == not @is_safe(result.at, cost)
 
-  // A safe call stays safe if it's made late.
+  // A call that isn't a probe is safe, even if it's made late.
   claim every later: Moment {
     if later >= result.at and not result.is_probe { @is_safe(later, cost) }
   }
 
-  // No safe time is passed over.
-  claim every sooner: Moment {
-    if now <= sooner < result.at and @may_call(sooner) { not @is_safe(sooner, cost) }
+  // Except to allow for skew, no safe time is passed over, and no safe call is marked as a probe.
+  claim every at: Moment {
+    if @evidence.ledger.skew == 0s
+        and now <= at <= result.at
+        and @may_call(at)
+        and @is_safe(at, cost) {
+      result == Plan { at, is_probe: false }
+    }
   }
 
   // A probe keeps its distance from the last refusal.
@@ -205,8 +215,12 @@ pub fn Learner.next_call(self, now: Moment, cost: Cost = 1) -> Plan {
 pub fn Learner.next_safe_call(self, now: Moment, cost: Cost = 1) -> Moment? {
   claim if result is some(first) { first >= now and @may_call(first) }
   claim every at: Moment {
-    if at >= now and @may_call(at) {
-      @is_safe(at, cost) == (result is some(first) and at >= first)
+    if result is some(first) and at >= first { @is_safe(at, cost) }
+  }
+
+  claim every at: Moment {
+    if @evidence.ledger.skew == 0s and at >= now and @may_call(at) and @is_safe(at, cost) {
+      result is some(first) and at >= first
     }
   }
 

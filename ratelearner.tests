@@ -152,3 +152,18 @@ test "a service that refuses everything is tried less and less often" {
 
   expect seconds == [0, 4, 12, 28, 48, 68, 88, 108]
 }
+
+test "skew keeps calls clear of the end of a fixed window" {
+  expect Learner.new([1m], Options { clock_skew: -1s }) fails :negative_skew
+
+  // The first three calls rule out the sliding minute. The service may count one that's made at 179
+  // seconds in the next minute.
+  (called, next) = each((178s, 181s), (179s, 241s))
+  var learner = Learner.new([1m], Options { clock_skew: 1s })
+  learner.report(after(50s), 1, :accepted)
+  learner.report(after(50s), 1, :refused)
+  learner.report(after(70s), 1, :accepted)
+  learner.report(after(called), 1, :accepted)
+  expect learner.summary() == "1 per fixed 60s"
+  expect learner.next_safe_call(after(called)) == after(next)
+}

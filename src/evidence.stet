@@ -4,7 +4,7 @@ part proofs/evidence
 
 import ./candidate { Candidate, Quota }
 import ./ledger { Call, Cost, Ledger, load_of }
-import ./window { Window }
+import ./window { Skew, Window }
 
 // Whether a service with this limit would have given each call the result that it got, from the one
 // at `first` on. The calls before that one use up quota too, but their results aren't judged.
@@ -42,20 +42,24 @@ pub spec fn is_exact(candidate: Candidate, calls: [Call], first: Int) -> Bool {
   }
 }
 
-pub fn Evidence.new(windows: [Window]) -> Evidence {
+pub fn Evidence.new(windows: [Window], skew: Skew = 0s) -> Evidence {
   proved require not windows.is_empty()
   claim result.ledger.history.is_empty() and result.first_retained.index == 0
+  claim result.ledger.skew == skew
   claim result.candidates == windows.map(window => Candidate { window })
 
   var horizon = windows[0].length
   for window in windows { horizon = max(horizon, window.length) }
-  Evidence { ledger: Ledger.new(horizon), candidates: windows.map(window => Candidate { window }) }
+  Evidence {
+    ledger: Ledger.new(horizon, skew),
+    candidates: windows.map(window => Candidate { window }),
+  }
 }
 
 // Learns from a call. Returns true if that left no candidate, so that it had to start over.
 pub fn Evidence.add(edit self, call: Call) -> Bool {
   proved require @ledger.is_current(call.at) and call.cost <= Int.max_value() - @ledger.spent
-  claim @ledger.history == old @ledger.history + [call]
+  claim @ledger.history == old @ledger.history + [call] and @ledger.skew == old @ledger.skew
   claim @candidates.size == old @candidates.size
   claim every i, candidate in @candidates { candidate.window == (old @candidates)[i].window }
   claim @first_retained.index
@@ -96,13 +100,27 @@ pub spec fn Evidence.is_safe(self, now: Moment, cost: Cost) -> Bool {
   }
 }
 
+// Whether some limit that still fits would refuse this call, going by the times as reported.
+pub fn Evidence.is_risky(self, now: Moment, cost: Cost) -> Bool {
+  proved require @ledger.is_current(now)
+  claim result == not @is_safe(now, cost)
+
+  @candidates.any(
+    candidate => candidate.fits() and @ledger.load(candidate.window, now) > candidate.lower - cost
+  )
+}
+
 // Returns the first time from `start` on at which a call is safe, or none if it never will be.
 pub fn Evidence.first_safe(self, start: Moment, cost: Cost) -> Moment? {
   proved require @ledger.is_current(start)
   claim if result is some(first) { first >= start }
   claim every now: Moment {
-    if now >= start {
-      @is_safe(now, cost) == (result is some(first) and now >= first)
+    if result is some(first) and now >= first { @is_safe(now, cost) }
+  }
+
+  claim every now: Moment {
+    if @ledger.skew == 0s and now >= start and @is_safe(now, cost) {
+      result is some(first) and now >= first
     }
   }
 
@@ -110,7 +128,7 @@ pub fn Evidence.first_safe(self, start: Moment, cost: Cost) -> Moment? {
   for index, candidate in @candidates {
     invariant micros >= start.micros()
     invariant every now: Moment {
-      if now >= start {
+      if now.micros() >= micros or (@ledger.skew == 0s and now >= start) {
         (now.micros() >= micros) == every done in @candidates[..index] {
           if done.fits() {
             load_of(@ledger.history, done.window, now) + cost <= done.lower

@@ -3,7 +3,7 @@
 
 part proofs/ledger
 
-import ./window { Length, Window }
+import ./window { Length, Skew, Window }
 
 // A call has to cost something, since no quota would explain the refusal of a free one.
 pub type Cost = Int where it >= 1
@@ -31,6 +31,9 @@ pub type Ledger {
   // The length of the longest window that will be asked about.
   pub readonly horizon: Length,
 
+  // How far the service's clock may be from ours.
+  pub readonly skew: Skew,
+
   // The total cost of all the calls that were ever accepted.
   pub readonly spent: Total = 0,
 
@@ -48,10 +51,10 @@ pub type Ledger {
     every i in 0..@history.size - @entries.size { latest - @history[i].at >= @horizon }
   }
 
-pub fn Ledger.new(horizon: Length) -> Ledger {
-  claim result.horizon == horizon and result.history.is_empty()
+pub fn Ledger.new(horizon: Length, skew: Skew = 0s) -> Ledger {
+  claim result.horizon == horizon and result.skew == skew and result.history.is_empty()
 
-  Ledger { horizon }
+  Ledger { horizon, skew }
 }
 
 // Whether `now` is no earlier than any call so far. The ledger can't answer for an earlier time.
@@ -61,7 +64,7 @@ pub fn Ledger.is_current(self, now: Moment) -> Bool {
 
 pub fn Ledger.record(edit self, call: Call) {
   proved require @is_current(call.at) and call.cost <= Int.max_value() - @spent
-  claim @history == old @history + [call] and @horizon == old @horizon
+  claim @history == old @history + [call] and @horizon == old @horizon and @skew == old @skew
 
   @entries.push(Entry { at: call.at, spent_before: @spent })
   @spent += call.charge()
@@ -71,7 +74,7 @@ pub fn Ledger.record(edit self, call: Call) {
   // Waiting until half of the entries have expired keeps the cost of moving the rest constant, on
   // average.
   middle = @entries.size / 2
-  if call.at - @entries[middle].at >= @horizon { @entries.remove_range(0, middle + 1) }
+  if call.at - @entries[middle].at >= @horizon + @skew * 2 { @entries.remove_range(0, middle + 1) }
 }
 
 // Returns how much of the quota is in use at `now`.
@@ -85,13 +88,18 @@ pub fn Ledger.load(self, window: Window, now: Moment) -> Total {
 }
 
 // Returns the first time from `start` on at which the load is no more than `target`, if no more
-// calls are made. It's in microseconds, since it may lie beyond the last Moment.
+// calls are made, allowing for the skew. It's in microseconds, since it may lie beyond the last
+// Moment.
 pub fn Ledger.drains_to(self, window: Window, target: Total, start: Moment) -> Int {
   proved require @is_current(start) and window.length <= @horizon
   claim result >= start.micros()
   claim every now: Moment {
-    if now >= start {
-      (load_of(@history, window, now) <= target) == (now.micros() >= result)
+    if now.micros() >= result { load_of(@history, window, now) <= target }
+  }
+
+  claim every now: Moment {
+    if @skew == 0s and now >= start and now.micros() < result {
+      load_of(@history, window, now) > target
     }
   }
 
@@ -110,5 +118,5 @@ pub fn Ledger.drains_to(self, window: Window, target: Total, start: Moment) -> I
   }
 
   if excess == 0 { return start.micros() }
-  max(start.micros(), window.expiry(@entries[excess - 1].at))
+  max(start.micros(), window.latest_expiry(@entries[excess - 1].at, @skew))
 }

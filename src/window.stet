@@ -1,6 +1,7 @@
 // The ways in which a service may group calls when it counts them against its quota.
 
 pub type Length = Duration where it > 0s
+pub type Skew = Duration where it >= 0s
 
 // A sliding window always ends at the present. Fixed windows lie end to end, and one of them begins
 // at the given offset from the start of 1970 (UTC).
@@ -29,7 +30,7 @@ pub spec fn Window.counts(self, earlier: Moment, now: Moment) -> Bool {
 
 // Returns the time at which a call that was accepted at `at` stops counting. It's in microseconds,
 // since it may lie beyond the last Moment.
-pub fn Window.expiry(self, at: Moment) -> Int {
+internal fn Window.expiry(self, at: Moment) -> Int {
   claim at.micros() < result <= at.micros() + @length.micros()
   claim every now: Moment {
     if now >= at { @counts(at, now) == (now.micros() < result) }
@@ -41,4 +42,16 @@ pub fn Window.expiry(self, at: Moment) -> Int {
   }
 
   at.micros() - elapsed + @length.micros()
+}
+
+// Returns the latest that the expiry could be, if the service's clock is up to `skew` ahead of ours
+// or behind it. A call just before a fixed window ends may then be counted in the next one.
+internal fn Window.latest_expiry(self, at: Moment, skew: Skew) -> Int {
+  claim result >= @expiry(at)
+  claim if skew == 0s { result == @expiry(at) }
+
+  match @kind {
+    :sliding => @expiry(at)
+    :fixed(_) => @expiry(at + skew) + skew.micros()
+  }
 }

@@ -15,6 +15,7 @@ data Seen { at: Int, cost: Int, is_accepted: Bool }
 data Survivor { guess: Guess, quotas: List<Int> }
 
 type Model {
+  skew: Int,
   calls: List<Seen> = [],
   first_retained: Int = 0,
   restarts: Int = 0,
@@ -38,8 +39,9 @@ fn Guess.start(self, now: Int) -> Int {
   start
 }
 
-fn Guess.used(self, calls: [Seen], now: Int) -> Int {
-  start = @start(now)
+// With skew, the service may think that it's earlier than `now`, and that each call came later.
+fn Guess.used(self, calls: [Seen], now: Int, skew: Int = 0) -> Int {
+  start = if @offset is none { @start(now) } else { @start(now - skew) - skew }
   calls.sum(call => if call.is_accepted and call.at >= start { call.cost } else { 0 })
 }
 
@@ -57,9 +59,9 @@ fn Model.survivors(self) -> List<Survivor> {
 }
 
 // Returns what each limit that still fits would do with a call.
-fn Model.verdicts(self, survivors: [Survivor], at: Int, cost: Int) -> List<Bool> {
+fn Model.verdicts(self, survivors: [Survivor], at: Int, cost: Int, skew: Int) -> List<Bool> {
   survivors.flat_map(survivor => {
-    needed = survivor.guess.used(@calls, at) + cost
+    needed = survivor.guess.used(@calls, at, skew) + cost
     survivor.quotas.map(quota => needed <= quota)
   })
 }
@@ -70,7 +72,7 @@ fn Model.report(edit self, at: Int, cost: Int, outcome: Outcome, wait: Int) {
   @wait_ends.push(at + wait)
   match outcome {
     :unrelated_error => return
-    :accepted => if @verdicts(@survivors(), at, cost).has(false) { @pause = shortest_pause }
+    :accepted => if @verdicts(@survivors(), at, cost, 0).has(false) { @pause = shortest_pause }
     :refused => if @last_refusal() is some(last) and at - last >= @pause {
       @pause = min(2 * @pause, longest_pause)
     }
@@ -100,12 +102,12 @@ fn Model.check_plan(self, learner: Learner, now: Int, cost: Int) {
   survivors = @survivors()
   start = max(now, @wait_ends.max() else now)
   seconds = List.filled_by(longest_pause + 1, n => start + n)
-  safe = seconds.filter(at => not @verdicts(survivors, at, cost).has(false))
+  safe = seconds.filter(at => not @verdicts(survivors, at, cost, @skew).has(false))
   expect learner.next_safe_call(Moment.from_seconds(now), cost)?.seconds() == safe.first()
 
   sensible = seconds.filter(at => {
     last = @last_refusal() else return true
-    has_chance = @verdicts(survivors, at, cost).has(true)
+    has_chance = @verdicts(survivors, at, cost, @skew).has(true)
     safe.has(at) or at - last >= if has_chance { @pause } else { min(4 * @pause, longest_pause) }
   })
 
@@ -118,15 +120,17 @@ type Cost = Int where 1 <= it <= 3
 data Step { delay: Small, cost: Cost, outcome: Outcome, wait: Small?, next_cost: Cost }
 type Steps = List<Step> where it.size <= 30
 
-test "the learner agrees with the model, whatever is reported" (steps: Steps) {
+test "the learner agrees with the model, whatever is reported" (steps: Steps, has_skew: Bool) {
+  skew = if has_skew { 1 } else { 0 }
   var learner = Learner.new(lengths.map(n => n * 1s), Options {
     fixed_offsets: offsets.map(n => n * 1s),
+    clock_skew: skew * 1s,
     shortest_pause: shortest_pause * 1s,
     longest_pause: longest_pause * 1s,
   })
 
   // It begins before 1970, so that times of both signs are tried.
-  var model = Model {}, now = -12
+  var model = Model { skew }, now = -12
   for step in steps {
     now += step.delay
     wait = step.wait else 0
