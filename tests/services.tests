@@ -1,0 +1,146 @@
+// Lets the learner pace a caller of simulated services, and checks what the caller gets.
+import ratelearner { Kind, Learner, Options, Window }
+
+const lengths = [1s, 10s, 1m]
+const start = Moment.from_seconds(1_800_000_017)
+
+type Service { window: Window, quota: Int, charges: Deque<(Moment, Int)> = Deque(), used: Int = 0 }
+
+fn Service.call(edit self, now: Moment, cost: Int) -> Bool {
+  first_counted = match @window.kind {
+    :sliding => now - @window.length + 1us
+    :fixed(offset) => (now - offset).round_down(@window.length) + offset
+  }
+
+  while @charges.first() is some((at, charge)) and at < first_counted {
+    @used -= charge
+    @charges.pop_front()
+  }
+
+  if @used + cost > @quota { return false }
+  @charges.push_back((now, cost))
+  @used += cost
+  true
+}
+
+fn service(quota: Int, length: Duration, kind: Kind) -> Service {
+  Service { window: Window { length, kind }, quota }
+}
+
+data Tally { accepted: Int = 0, refused: Int = 0, refused_safe_calls: Int = 0 }
+
+type Caller { learner: Learner, now: Moment = start }
+
+// Calls as fast as the learner allows. Each answer takes `latency` to come back.
+fn Caller.run(edit self, edit service: Service, time: Duration, latency: Duration = 0s) -> Tally {
+  end = @now + time
+  var tally = Tally {}
+  loop {
+    plan = @learner.next_call(@now)
+    if plan.at >= end { break }
+    is_accepted = service.call(plan.at, 1)
+    @now = plan.at + latency
+    @learner.report(@now, 1, if is_accepted { :accepted } else { :refused })
+    if is_accepted { tally.accepted += 1 } else { tally.refused += 1 }
+    if not is_accepted and not plan.is_probe { tally.refused_safe_calls += 1 }
+  }
+
+  @now = max(@now, end)
+  tally
+}
+
+fn Caller.has_found(self, service: Service) -> Bool {
+  @learner.survivors().any(survivor => {
+    survivor.window == service.window
+      and survivor.lower == service.quota
+      and survivor.upper == service.quota
+  })
+}
+
+test "it finds a listed limit, uses all of it, and is seldom refused" {
+  (quota, length) = each((3, 1s), (1, 10s), (20, 10s), (100, 1m))
+  var hidden = service(quota, length, each(Kind.sliding, :fixed(0s)))
+  var caller = Caller { learner: Learner.new(lengths) }
+  tally = caller.run(edit hidden, 1h)
+  expect caller.has_found(hidden) and caller.learner.restarts == 0
+  expect tally.accepted >= quota * (1h / length) and tally.refused_safe_calls == 0
+
+  // It may take a refusal to rule out each of the five other candidates. The pause then takes ten
+  // to grow to ten minutes, and an hour has room for six of those.
+  expect tally.refused <= 5 + 10 + 6
+  expect caller.run(edit hidden, 1h).refused <= 6
+}
+
+test "it follows a quota that's raised or cut" {
+  var hidden = service(20, 10s, each(Kind.sliding, :fixed(0s)))
+  var caller = Caller { learner: Learner.new(lengths) }
+  _ = caller.run(edit hidden, 30m)
+  hidden.quota = each(5, 50)
+  expect caller.run(edit hidden, 15m).refused_safe_calls <= 1
+  expect caller.has_found(hidden)
+  expect caller.run(edit hidden, 10m).accepted >= hidden.quota * 60
+}
+
+test "it recovers if the quota was partly spent before it began" {
+  var hidden = service(10, 1m, :sliding)
+  expect hidden.call(start, each(7, 10))
+  var caller = Caller { learner: Learner.new(lengths) }
+  _ = caller.run(edit hidden, 10m)
+  expect caller.has_found(hidden)
+}
+
+test "with clock_skew, it settles on a service whose clock is a little off" {
+  var hidden = service(3, 1s, :fixed(each(-30ms, 0s, 30ms)))
+  var caller = Caller { learner: Learner.new(lengths, Options { clock_skew: 50ms }) }
+  latency = each(0s, 7ms)
+
+  // An early probe may fall between the two clocks' ends of a window, and force one restart.
+  _ = caller.run(edit hidden, 1m, latency)
+  restarts = caller.learner.restarts
+  expect restarts <= 1
+
+  tally = caller.run(edit hidden, 1h, latency)
+  expect caller.learner.restarts == restarts and tally.refused <= 16 and tally.accepted >= 3 * 3600
+}
+
+test "a limit that isn't listed still gets most calls through" {
+  var hidden = service(100, 30s, each(Kind.sliding, :fixed(7s)))
+  var caller = Caller { learner: Learner.new(lengths) }
+  tally = caller.run(edit hidden, 1h, latency: 7ms)
+  expect tally.accepted >= 100 * 120 / 2 and tally.refused * 10 <= tally.accepted
+}
+
+type Choice = Int where 0 <= it <= 2
+type Quota = Int where 0 <= it <= 12
+type Cost = Int where 1 <= it <= 5
+type Delay = Int where 0 <= it <= 3000
+data Attempt { cost: Cost, delay_ms: Delay, is_lost: Bool, wait_ms: Delay }
+
+test "only probes are refused, at any cost and pace" (
+  length: Choice,
+  is_fixed: Bool,
+  quota: Quota,
+  attempts: List<Attempt>,
+) {
+  var hidden = service(quota, lengths[length], if is_fixed { :fixed(0s) } else { :sliding })
+  var learner = Learner.new(lengths), now = start, wait_ends = start
+  for attempt in attempts {
+    plan = learner.next_call(now, attempt.cost)
+    expect plan.at >= wait_ends
+    now = plan.at + attempt.delay_ms * 1ms
+    wait = attempt.wait_ms * 1ms
+    wait_ends = now + wait
+    if attempt.is_lost {
+      learner.report(now, attempt.cost, :unrelated_error, wait)
+      continue
+    }
+
+    is_accepted = hidden.call(now, attempt.cost)
+    expect is_accepted or plan.is_probe
+    learner.report(now, attempt.cost, if is_accepted { :accepted } else { :refused }, wait)
+    expect learner.survivors()
+      .any(each_one => each_one.window == hidden.window and each_one.admits(quota))
+  }
+
+  expect learner.restarts == 0
+}
