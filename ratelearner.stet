@@ -9,9 +9,9 @@ must only panic explicitly
 
 import ./src/candidate
 import ./src/evidence { Evidence, explains }
-import ./src/ledger { Call }
+import ./src/ledger { Call, load_of }
 import ./src/probing { Probing }
-import ./src/window
+import ./src/window { is_listed, list_windows }
 
 pub type Candidate = candidate.Candidate
 pub type Quota = candidate.Quota
@@ -84,20 +84,38 @@ pub type Learner {
 
 // Starts with a sliding and a fixed candidate for each of the plausible window lengths.
 pub fn Learner.new(lengths: [Duration], options: Options = Options {}) -> Learner fails SetupError {
-  var windows = List<Window>()
-  for length in lengths {
-    if length <= 0s { fail :length_not_positive(length) }
-    windows.push_unique(Window { length, kind: :sliding })
-    for offset in options.fixed_offsets {
-      windows.push_unique(Window { length, kind: :fixed(offset) })
+  claim fails
+    == (lengths.is_empty()
+      or lengths.any(length => length <= 0s)
+      or options.clock_skew < 0s
+      or not (0s < options.shortest_pause <= options.longest_pause))
+  claim if succeeds {
+    result.history().is_empty()
+      and result.wait_until is none
+      and result.probing.last_refusal is none
+  }
+
+  claim if succeeds {
+    result.evidence.ledger.skew == options.clock_skew
+      and result.probing.shortest_pause == options.shortest_pause
+      and result.probing.longest_pause == options.longest_pause
+  }
+
+  claim if succeeds {
+    every window: Window {
+      result.considers(window) == is_listed(window, lengths, options.fixed_offsets)
     }
   }
 
-  if windows.is_empty() { fail :no_lengths }
+  if lengths.is_empty() { fail :no_lengths }
+  if lengths.first_where(length => length <= 0s) is some(length) {
+    fail :length_not_positive(length)
+  }
+
   if options.clock_skew < 0s { fail :negative_skew }
   if not (0s < options.shortest_pause <= options.longest_pause) { fail :invalid_pauses }
   Learner {
-    evidence: Evidence.new(windows, options.clock_skew),
+    evidence: Evidence.new(list_windows(lengths, options.fixed_offsets), options.clock_skew),
     probing: Probing.new(options.shortest_pause, options.longest_pause),
   }
 }
@@ -114,9 +132,20 @@ pub fn Learner.survivors(self) -> List<Candidate> {
   }
 
   // No window is left out if some quota would explain them.
-  claim every candidate in @evidence.candidates {
+  claim every window: Window {
     every quota: Quota {
-      if @is_explained_by(candidate.window, quota) { result.has(candidate) }
+      if @considers(window) and @is_explained_by(window, quota) {
+        result.any(survivor => survivor.window == window)
+      }
+    }
+  }
+
+  // The service's real limit is never ruled out.
+  claim every window: Window {
+    every quota: Quota {
+      if @could_be_real(window, quota) {
+        result.any(survivor => survivor.window == window and survivor.admits(quota))
+      }
     }
   }
 
@@ -141,6 +170,16 @@ pub fn Learner.report(edit self, at: Moment, cost: Cost, outcome: Outcome, wait:
   } else {
     identical(self, Learner { ..old self, wait_until: @wait_until })
   }
+
+  // It starts over just when no limit explains the retained calls and this one.
+  claim if (old self).can_explain(@history()) {
+    @restarts == old @restarts and @first_retained() == (old self).first_retained()
+  } else {
+    @restarts == old @restarts + 1 and @first_retained() == (old self).history().size
+  }
+
+  claim every window: Window { @considers(window) == (old self).considers(window) }
+  claim @evidence.ledger.skew == old @evidence.ledger.skew
 
   claim @probing.last_refusal
     == if succeeds and outcome is :refused { some(at) } else { old @probing.last_refusal }
@@ -176,6 +215,15 @@ pub fn Learner.next_call(self, now: Moment, cost: Cost = 1) -> Plan {
   // A call that isn't a probe is safe, even if it's made late.
   claim every later: Moment {
     if later >= result.at and not result.is_probe { @is_safe(later, cost) }
+  }
+
+  // So the real service doesn't refuse it.
+  claim every window: Window {
+    every quota: Quota {
+      if @could_be_real(window, quota) and not result.is_probe {
+        load_of(@history(), window, result.at) + cost <= quota
+      }
+    }
   }
 
   // Except to allow for skew, no safe time is passed over, and no safe call is marked as a probe.
@@ -237,10 +285,30 @@ fn Learner.first_allowed(self, now: Moment) -> Moment {
 // Every acceptance and refusal that has been reported.
 spec fn Learner.history(self) -> [Call] { @evidence.ledger.history }
 
+// The index of the call at which the learner last started over, or else 0.
+spec fn Learner.first_retained(self) -> Int { @evidence.first_retained.index }
+
 // Whether a service with this limit would have accepted and refused just the retained calls that
 // the real one did.
 pub spec fn Learner.is_explained_by(self, window: Window, quota: Int) -> Bool {
-  explains(window, quota, @history(), @evidence.first_retained.index)
+  explains(window, quota, @history(), @first_retained())
+}
+
+// Whether some limit would explain a longer history, without starting over.
+spec fn Learner.can_explain(self, calls: [Call]) -> Bool {
+  any candidate in @evidence.candidates {
+    any quota: Quota { explains(candidate.window, quota, calls, @first_retained()) }
+  }
+}
+
+// Whether this limit is among the candidates, and explains every call that was ever reported.
+pub spec fn Learner.could_be_real(self, window: Window, quota: Int) -> Bool {
+  @considers(window) and explains(window, quota, @history(), 0)
+}
+
+// Whether the window is one of the candidates, surviving or not.
+pub spec fn Learner.considers(self, window: Window) -> Bool {
+  any candidate in @evidence.candidates { candidate.window == window }
 }
 
 // Whether a wait that the service asked for is still running.

@@ -55,3 +55,36 @@ internal fn Window.latest_expiry(self, at: Moment, skew: Skew) -> Int {
     :fixed(_) => @expiry(at + skew) + skew.micros()
   }
 }
+
+pub spec fn is_listed(window: Window, lengths: [Duration], offsets: [Duration]) -> Bool {
+  lengths.has(window.length)
+    and if window.kind is :fixed(offset) { offsets.has(offset) } else { true }
+}
+
+// Returns a sliding window for each length, and a fixed one for each length and offset.
+pub fn list_windows(lengths: [Duration], offsets: [Duration]) -> List<Window> {
+  proved require lengths.all(length => length > 0s)
+  claim result.is_empty() == lengths.is_empty()
+  claim every window: Window { result.has(window) == is_listed(window, lengths, offsets) }
+
+  var windows = List<Window>()
+  for i, length in lengths {
+    invariant every window: Window {
+      windows.has(window) == is_listed(window, lengths[..i], offsets)
+    }
+
+    windows.push_unique(Window { length, kind: :sliding })
+    spec before = windows
+    for j, offset in offsets {
+      invariant every window: Window {
+        windows.has(window)
+          == (before.has(window)
+            or (window.length == length and window.kind is :fixed(done) and offsets[..j].has(done)))
+      }
+
+      windows.push_unique(Window { length, kind: :fixed(offset) })
+    }
+  }
+
+  windows
+}
