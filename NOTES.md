@@ -23,3 +23,15 @@
    service's wait when it does.
 7. I'm never held back from a safe call, or held back for good, and probes don't hammer a service
    that has just refused me.
+
+## Other rules
+- A call costs at least 1. A quota may be 0, which explains a service that refuses everything.
+- A call stops counting in a sliding window exactly one length after it was made.
+- Calls with the same time are taken in the order that they're reported.
+- A length or an offset that's listed twice counts once. With no offsets, all candidates slide.
+- A wait is counted from its report's time, has no upper limit, and isn't evidence about the window.
+  One that's zero or negative is no wait, and a short one doesn't cancel a longer one.
+- An unrelated error may be reported out of order. A probe that meets one is still due.
+- A refusal that comes during a pause starts the pause again, but doesn't double it.
+- If `now` is before the latest acceptance or refusal, no call is planned before that report's time.
+- A call that costs more than every upper bound isn't rejected. It's planned as a probe.
