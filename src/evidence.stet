@@ -125,17 +125,8 @@ pub fn Evidence.first_safe(self, start: Moment, cost: Cost) -> Moment? {
   }
 
   var micros = start.micros()
-  for index, candidate in @candidates {
+  for candidate in @candidates {
     invariant micros >= start.micros()
-    invariant every now: Moment {
-      if now.micros() >= micros or (@ledger.skew == 0s and now >= start) {
-        (now.micros() >= micros) == every done in @candidates[..index] {
-          if done.fits() {
-            load_of(@ledger.history, done.window, now) + cost <= done.lower
-          }
-        }
-      }
-    }
 
     if not candidate.fits() { continue }
     if cost > candidate.lower { return none }

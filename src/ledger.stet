@@ -111,10 +111,7 @@ pub fn Ledger.drains_to(self, window: Window, target: Total, start: Moment) -> I
         == (excess == 0 or now.micros() >= window.expiry(@entries[excess - 1].at))
     }
   } by {
-    if now >= start {
-      load_at_cut(self, window, now, excess)
-      if excess > 0 { load_at_cut(self, window, now, excess - 1) }
-    }
+    if now >= start { load_at_cut(self, window, now, excess) }
   }
 
   if excess == 0 { return start.micros() }

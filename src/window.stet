@@ -68,11 +68,7 @@ pub fn list_windows(lengths: [Duration], offsets: [Duration]) -> List<Window> {
   claim every window: Window { result.has(window) == is_listed(window, lengths, offsets) }
 
   var windows = List<Window>()
-  for i, length in lengths {
-    invariant every window: Window {
-      windows.has(window) == is_listed(window, lengths[..i], offsets)
-    }
-
+  for length in lengths {
     windows.push_unique(Window { length, kind: :sliding })
     spec before = windows
     for j, offset in offsets {

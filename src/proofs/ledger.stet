@@ -24,8 +24,6 @@ proof fn counting_call(calls: [Call], window: Window, now: Moment, index: Int) {
   claim load_of(calls, window, now) >= total(calls) - total(calls[..index])
 
   prove every call in calls[index..] { window.counts(call.at, now) }
-  prove load_of(calls[index..], window, now) == total(calls[index..])
-  prove load_of(calls[..index], window, now) >= 0
 }
 
 // If a call has expired, then so have all those before it.
@@ -35,8 +33,6 @@ proof fn expired_calls(calls: [Call], window: Window, now: Moment, count: Int) {
   claim load_of(calls, window, now) <= total(calls) - total(calls[..count])
 
   prove every call in calls[..count] { not window.counts(call.at, now) }
-  prove load_of(calls[..count], window, now) == 0
-  prove load_of(calls[count..], window, now) <= total(calls[count..])
 }
 
 // What the entries on either side of a cut say about the load.
