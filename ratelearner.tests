@@ -167,3 +167,12 @@ test "skew keeps calls clear of the end of a fixed window" {
   expect learner.summary() == "1 per fixed 60s"
   expect learner.next_safe_call(after(called)) == after(next)
 }
+
+test "a failure's message says what was wrong" {
+  expect "{SetupError.no_lengths}" == "at least one window length is needed"
+  expect "{SetupError.length_not_positive(-1s)}" == "a window can't be -1s long"
+  expect "{SetupError.negative_skew}".contains("clock_skew")
+  expect "{SetupError.invalid_pauses}".contains("shortest_pause")
+  expect "{ReportError.out_of_order(after(50s))}".contains("1970-01-01T00:00:50")
+  expect "{ReportError.total_cost_too_large}".contains("total cost")
+}
