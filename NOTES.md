@@ -17,12 +17,12 @@
 2. A call that isn't marked as a probe is safe under every surviving candidate.
 3. I'm never told to call before a wait that the service asked for is over.
 4. An unrelated error teaches nothing about the quota.
-5. If the service's real limit is on my list, the learner never rules it out, and only probes are
-   ever refused.
+5. If the service's real limit is on my list, and I report every call as the service saw it, the
+   learner never rules that limit out, and only probes are ever refused.
 6. The learner starts over exactly when nothing fits, and doesn't forget my recent calls or the
    service's wait when it does.
-7. I'm never held back from a safe call, or held back for good, and probes don't hammer a service
-   that has just refused me.
+7. I'm never held back from a safe call (except for the clock skew that I asked for), or held back
+   for good, and probes don't hammer a service that has just refused me.
 
 ## Other rules
 - A call costs at least 1. A quota may be 0, which explains a service that refuses everything.

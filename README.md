@@ -46,7 +46,7 @@ demo/main.stet is a whole program, which finds a pretend service's limit in abou
 | Option | Default | What it sets |
 |-|-|-|
 | `fixed_offsets` | `[0s]` | Where fixed windows may begin. `0s` is on the UTC minute, hour or day, and `8h` would suit a day that begins at 08:00 UTC. |
-| `clock_skew` | `0s` | How far the service's clock may be from yours. Safe calls stay that far clear of the end of a fixed window. |
+| `clock_skew` | `0s` | How far the service's clock may be from yours. Calls are paced as if a fixed window might end that much sooner or later. |
 | `shortest_pause`, `longest_pause` | `1s`, `10m` | How long probes stop after a refusal. |
 
 ## Probes
