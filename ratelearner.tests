@@ -168,6 +168,13 @@ test "skew keeps calls clear of the end of a fixed window" {
   expect learner.next_safe_call(after(called)) == after(next)
 }
 
+// The service may count the call at 9s in the window from 10s to 20s, which may last until 21s.
+test "a call isn't forgotten while skew could keep it in a window" {
+  var learner = Learner.new([10s], Options { clock_skew: 1s })
+  for elapsed in [2s, 9s, 20s] { learner.report(after(elapsed), 1, :accepted) }
+  expect learner.next_safe_call(after(20s)) == after(21s)
+}
+
 test "a failure's message says what was wrong" {
   expect "{SetupError.no_lengths}" == "at least one window length is needed"
   expect "{SetupError.length_not_positive(-1s)}" == "a window can't be -1s long"

@@ -34,3 +34,12 @@ test "a long run keeps only the recent calls" {
     expect ledger.load(sliding, second(n)) == min(n + 1, 10)
   }
 }
+
+test "with skew, a long run keeps only the recent calls, whether they're accepted or refused" {
+  is_accepted = each(true, false)
+  var ledger = Ledger.new(10s, skew: 3s)
+  for n in 0..1000 {
+    ledger.record(Call { at: second(n), cost: 1, is_accepted })
+    expect min(n + 1, 16) <= ledger.entries.size <= 32
+  }
+}
