@@ -28,6 +28,24 @@ pub spec fn Window.counts(self, earlier: Moment, now: Moment) -> Bool {
   }
 }
 
+// Whether the call might still count, if each fixed window can end up to `skew` sooner or later. A
+// sliding window only goes by the time between calls, which is the same on either clock.
+internal spec fn Window.may_count(self, earlier: Moment, now: Moment, skew: Skew) -> Bool {
+  claim if @counts(earlier, now) { result }
+  claim if skew == 0s { result == @counts(earlier, now) }
+
+  :fixed(offset) = @kind else return @counts(earlier, now)
+  number_at(now.micros() - skew.micros(), @length, offset)
+      <= number_at(earlier.micros() + skew.micros(), @length, offset)
+    and number_at(earlier.micros() - skew.micros(), @length, offset)
+      <= number_at(now.micros() + skew.micros(), @length, offset)
+}
+
+// Numbers the fixed windows in order, and returns the one that a time falls in.
+internal spec fn number_at(micros: Int, length: Length, offset: Duration) -> Int {
+  (micros - offset.micros()).floor_div(length.micros())
+}
+
 // Returns the time at which a call that was accepted at `at` stops counting. It's in microseconds,
 // since it may lie beyond the last Moment.
 internal fn Window.expiry(self, at: Moment) -> Int {
@@ -49,6 +67,10 @@ internal fn Window.expiry(self, at: Moment) -> Int {
 internal fn Window.latest_expiry(self, at: Moment, skew: Skew) -> Int {
   claim result >= @expiry(at)
   claim if skew == 0s { result == @expiry(at) }
+  claim result <= at.micros() + @length.micros() + 2 * skew.micros()
+  claim every now: Moment {
+    if now >= at { @may_count(at, now, skew) == (now.micros() < result) }
+  }
 
   match @kind {
     :sliding => @expiry(at)

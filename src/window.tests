@@ -11,6 +11,20 @@ test expiry {
   Window { length: 1m, kind: :fixed(1h + 10s) }, 15s => 70s
 }
 
+fn latest_expiry(kind: Kind, at: Duration, skew: Skew) -> Duration {
+  Window { length: 10s, kind }.latest_expiry(Moment.epoch() + at, skew) * 1us
+}
+
+test latest_expiry {
+  :sliding, 9s, 1s         => 19s
+  :fixed(0s), 9s, 0s       => 10s
+  :fixed(0s), 9s - 1us, 1s => 11s
+  :fixed(0s), 9s, 1s       => 21s
+  :fixed(3s), 9s, 1s       => 14s
+  :fixed(0s), -1s, 1s      => 11s
+  :fixed(0s), 0s, 25s      => 55s
+}
+
 expect "{Window { length: 1m, kind: :sliding }}" == "sliding 60s"
 expect "{Window { length: 1m, kind: :fixed(0s) }}" == "fixed 60s"
 expect "{Window { length: 1m, kind: :fixed(5s) }}" == "fixed 60s offset by 5s"
