@@ -214,7 +214,9 @@ pub fn Learner.next_call(self, now: Moment, cost: Cost = 1) -> Plan {
 
   // A call that isn't a probe is safe, even if it's made late.
   claim every later: Moment {
-    if later >= result.at and not result.is_probe { @is_safe(later, cost) }
+    if later >= result.at and not result.is_probe {
+      @is_safe(later, cost) and @is_safe_despite_skew(later, cost)
+    }
   }
 
   // So the real service doesn't refuse it.
@@ -226,12 +228,9 @@ pub fn Learner.next_call(self, now: Moment, cost: Cost = 1) -> Plan {
     }
   }
 
-  // Except to allow for skew, no safe time is passed over, and no safe call is marked as a probe.
+  // No time that's safe despite the skew is passed over, and no such call is marked as a probe.
   claim every at: Moment {
-    if @evidence.ledger.skew == 0s
-        and now <= at <= result.at
-        and @may_call(at)
-        and @is_safe(at, cost) {
+    if now <= at <= result.at and @may_call(at) and @is_safe_despite_skew(at, cost) {
       result == Plan { at, is_probe: false }
     }
   }
@@ -267,9 +266,8 @@ pub fn Learner.next_safe_call(self, now: Moment, cost: Cost = 1) -> Moment? {
   }
 
   claim every at: Moment {
-    if @evidence.ledger.skew == 0s and at >= now and @may_call(at) and @is_safe(at, cost) {
-      result is some(first) and at >= first
-    }
+    (at >= now and @may_call(at) and @is_safe_despite_skew(at, cost))
+      == (result is some(first) and at >= first)
   }
 
   @evidence.first_safe(@first_allowed(now), cost)
@@ -320,3 +318,10 @@ pub spec fn Learner.may_call(self, now: Moment) -> Bool {
 
 // Whether a call would stay within the lower bound of every survivor.
 pub spec fn Learner.is_safe(self, now: Moment, cost: Cost) -> Bool { @evidence.is_safe(now, cost) }
+
+// Whether it would even if each fixed window ended up to `clock_skew` sooner or later.
+pub spec fn Learner.is_safe_despite_skew(self, now: Moment, cost: Cost) -> Bool {
+  claim if @evidence.ledger.skew == 0s { result == @is_safe(now, cost) }
+
+  @evidence.is_safe_despite_skew(now, cost)
+}

@@ -175,6 +175,15 @@ test "a call isn't forgotten while skew could keep it in a window" {
   expect learner.next_safe_call(after(20s)) == after(21s)
 }
 
+test "a call is kept even if the length and the skew add up to more than a Duration holds" {
+  longest = Duration.from_seconds(Int.max_value())
+  (first, last) = (after(-longest), after(longest))
+  options = Options { fixed_offsets: [first - Moment.epoch()], clock_skew: 1s }
+  var learner = Learner.new([longest], options)
+  for at in [first, first, last] { learner.report(at, 1, :accepted) }
+  expect learner.next_safe_call(last) is none
+}
+
 test "a failure's message says what was wrong" {
   expect "{SetupError.no_lengths}" == "at least one window length is needed"
   expect "{SetupError.length_not_positive(-1s)}" == "a window can't be -1s long"

@@ -3,7 +3,7 @@
 part proofs/evidence
 
 import ./candidate { Candidate, Quota }
-import ./ledger { Call, Cost, Ledger, load_of }
+import ./ledger { Call, Cost, Ledger, load_of, worst_load_of }
 import ./window { Skew, Window }
 
 // Whether a service with this limit would have given each call the result that it got, from the one
@@ -100,6 +100,18 @@ pub spec fn Evidence.is_safe(self, now: Moment, cost: Cost) -> Bool {
   }
 }
 
+// Whether they all would, however the skew moves the ends of fixed windows.
+pub spec fn Evidence.is_safe_despite_skew(self, now: Moment, cost: Cost) -> Bool {
+  claim if result { @is_safe(now, cost) }
+  claim if @ledger.skew == 0s { result == @is_safe(now, cost) }
+
+  every candidate in @candidates {
+    if candidate.fits() {
+      worst_load_of(@ledger.history, candidate.window, now, @ledger.skew) + cost <= candidate.lower
+    }
+  }
+}
+
 // Whether some limit that still fits would refuse this call, going by the times as reported.
 pub fn Evidence.is_risky(self, now: Moment, cost: Cost) -> Bool {
   proved require @ledger.is_current(now)
@@ -115,12 +127,8 @@ pub fn Evidence.first_safe(self, start: Moment, cost: Cost) -> Moment? {
   proved require @ledger.is_current(start)
   claim if result is some(first) { first >= start }
   claim every now: Moment {
-    if result is some(first) and now >= first { @is_safe(now, cost) }
-  }
-
-  claim every now: Moment {
-    if @ledger.skew == 0s and now >= start and @is_safe(now, cost) {
-      result is some(first) and now >= first
+    if now >= start {
+      @is_safe_despite_skew(now, cost) == (result is some(first) and now >= first)
     }
   }
 

@@ -23,6 +23,14 @@ pub spec fn load_of(calls: [Call], window: Window, now: Moment) -> Int {
   calls.sum(call => if call.is_accepted and window.counts(call.at, now) { call.cost } else { 0 })
 }
 
+// The most that they could be using, if each fixed window can end up to `skew` sooner or later.
+pub spec fn worst_load_of(calls: [Call], window: Window, now: Moment, skew: Skew) -> Int {
+  claim result >= load_of(calls, window, now)
+  claim if skew == 0s { result == load_of(calls, window, now) }
+
+  calls.sum(call => if window.may_count(call.at, now, skew) { call.charge() } else { 0 })
+}
+
 type Total = Int where it >= 0
 
 data Entry { at: Moment, spent_before: Total }
@@ -40,7 +48,8 @@ pub type Ledger {
   // The time of the latest call.
   pub readonly latest: Moment? = none,
 
-  // The entries are the end of the history. The rest of it is beyond the horizon.
+  // The entries are the end of the history. The rest of it is too old to count in any window, even
+  // if that began early and ends late.
   entries: List<Entry> = [],
   pub readonly history: ProofOnly<List<Call>> = proof_only([]),
 }
@@ -48,7 +57,9 @@ pub type Ledger {
   claim @spent == total(@history)
   claim mirrors(@entries, @history)
   claim if @latest is some(latest) {
-    every i in 0..@history.size - @entries.size { latest - @history[i].at >= @horizon }
+    every i in 0..@history.size - @entries.size {
+      latest.micros() - @history[i].at.micros() >= @horizon.micros() + 2 * @skew.micros()
+    }
   }
 
 pub fn Ledger.new(horizon: Length, skew: Skew = 0s) -> Ledger {
@@ -74,7 +85,10 @@ pub fn Ledger.record(edit self, call: Call) {
   // Waiting until half of the entries have expired keeps the cost of moving the rest constant, on
   // average.
   middle = @entries.size / 2
-  if call.at - @entries[middle].at >= @horizon + @skew * 2 { @entries.remove_range(0, middle + 1) }
+  age = call.at - @entries[middle].at
+
+  // This is in microseconds, since a sum of Durations would be clamped.
+  if age.micros() >= @horizon.micros() + 2 * @skew.micros() { @entries.remove_range(0, middle + 1) }
 }
 
 // Returns how much of the quota is in use at `now`.
@@ -83,7 +97,7 @@ pub fn Ledger.load(self, window: Window, now: Moment) -> Total {
   claim result == load_of(@history, window, now) and result <= @spent
 
   first = @entries.partition_point(entry => window.expiry(entry.at) <= now.micros())
-  proof load_at_cut(self, window, now, first)
+  proof load_at_cut(self, window, now, 0s, first)
   if @entries.get(first) is some(entry) { @spent - entry.spent_before } else { 0 }
 }
 
@@ -94,12 +108,8 @@ pub fn Ledger.drains_to(self, window: Window, target: Total, start: Moment) -> I
   proved require @is_current(start) and window.length <= @horizon
   claim result >= start.micros()
   claim every now: Moment {
-    if now.micros() >= result { load_of(@history, window, now) <= target }
-  }
-
-  claim every now: Moment {
-    if @skew == 0s and now >= start and now.micros() < result {
-      load_of(@history, window, now) > target
+    if now >= start {
+      (worst_load_of(@history, window, now, @skew) <= target) == (now.micros() >= result)
     }
   }
 
@@ -107,11 +117,11 @@ pub fn Ledger.drains_to(self, window: Window, target: Total, start: Moment) -> I
   excess = @entries.partition_point(entry => @spent - entry.spent_before > target)
   prove every now: Moment {
     if now >= start {
-      (load_of(@history, window, now) <= target)
-        == (excess == 0 or now.micros() >= window.expiry(@entries[excess - 1].at))
+      (worst_load_of(@history, window, now, @skew) <= target)
+        == (excess == 0 or not window.may_count(@entries[excess - 1].at, now, @skew))
     }
   } by {
-    if now >= start { load_at_cut(self, window, now, excess) }
+    if now >= start { load_at_cut(self, window, now, @skew, excess) }
   }
 
   if excess == 0 { return start.micros() }

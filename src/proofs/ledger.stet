@@ -1,4 +1,5 @@
-// Why a binary search of the running totals gives the sum that `load_of` describes.
+// Why a binary search of the running totals gives the sum that `worst_load_of` describes.
+// With no skew, that's `load_of`.
 
 part of ledger
 
@@ -18,29 +19,30 @@ spec fn mirrors(entries: [Entry], history: [Call]) -> Bool {
 }
 
 // If a call still counts, then so do all those after it.
-proof fn counting_call(calls: [Call], window: Window, now: Moment, index: Int) {
+proof fn counting_call(calls: [Call], window: Window, now: Moment, skew: Skew, index: Int) {
   require is_in_order(calls) and 0 <= index < calls.size and calls[calls.size - 1].at <= now
-  require window.counts(calls[index].at, now)
-  claim load_of(calls, window, now) >= total(calls) - total(calls[..index])
+  require window.may_count(calls[index].at, now, skew)
+  claim worst_load_of(calls, window, now, skew) >= total(calls) - total(calls[..index])
 
-  prove every call in calls[index..] { window.counts(call.at, now) }
+  prove every call in calls[index..] { window.may_count(call.at, now, skew) }
 }
 
 // If a call has expired, then so have all those before it.
-proof fn expired_calls(calls: [Call], window: Window, now: Moment, count: Int) {
+proof fn expired_calls(calls: [Call], window: Window, now: Moment, skew: Skew, count: Int) {
   require is_in_order(calls) and 0 <= count <= calls.size
-  require count == 0 or (calls[count - 1].at <= now and not window.counts(calls[count - 1].at, now))
-  claim load_of(calls, window, now) <= total(calls) - total(calls[..count])
+  require count == 0
+    or (calls[count - 1].at <= now and not window.may_count(calls[count - 1].at, now, skew))
+  claim worst_load_of(calls, window, now, skew) <= total(calls) - total(calls[..count])
 
-  prove every call in calls[..count] { not window.counts(call.at, now) }
+  prove every call in calls[..count] { not window.may_count(call.at, now, skew) }
 }
 
 // What the entries on either side of a cut say about the load.
-proof fn load_at_cut(ledger: Ledger, window: Window, now: Moment, cut: Int) {
-  require ledger.is_current(now) and window.length <= ledger.horizon
+proof fn load_at_cut(ledger: Ledger, window: Window, now: Moment, skew: Skew, cut: Int) {
+  require ledger.is_current(now) and window.length <= ledger.horizon and skew <= ledger.skew
   require 0 <= cut <= ledger.entries.size
 
-  spec load = load_of(ledger.history, window, now)
+  spec load = worst_load_of(ledger.history, window, now, skew)
   spec rest = if ledger.entries.get(cut) is some(entry) {
     ledger.spent - entry.spent_before
   } else {
@@ -48,17 +50,17 @@ proof fn load_at_cut(ledger: Ledger, window: Window, now: Moment, cut: Int) {
   }
 
   claim 0 <= rest
-  claim if cut == 0 or window.expiry(ledger.entries[cut - 1].at) <= now.micros() { load <= rest }
-  claim if cut == ledger.entries.size or window.expiry(ledger.entries[cut].at) > now.micros() {
+  claim if cut == 0 or not window.may_count(ledger.entries[cut - 1].at, now, skew) { load <= rest }
+  claim if cut == ledger.entries.size or window.may_count(ledger.entries[cut].at, now, skew) {
     load >= rest
   }
 
   index = ledger.history.size - ledger.entries.size + cut
-  if cut == 0 or window.expiry(ledger.entries[cut - 1].at) <= now.micros() {
-    expired_calls(ledger.history, window, now, index)
+  if cut == 0 or not window.may_count(ledger.entries[cut - 1].at, now, skew) {
+    expired_calls(ledger.history, window, now, skew, index)
   }
 
-  if cut < ledger.entries.size and window.expiry(ledger.entries[cut].at) > now.micros() {
-    counting_call(ledger.history, window, now, index)
+  if cut < ledger.entries.size and window.may_count(ledger.entries[cut].at, now, skew) {
+    counting_call(ledger.history, window, now, skew, index)
   }
 }
