@@ -96,7 +96,7 @@ pub fn Learner.new(lengths: [Duration], options: Options = Options {}) -> Learne
   }
 
   claim if succeeds {
-    result.evidence.ledger.skew == options.clock_skew
+    result.clock_skew() == options.clock_skew
       and result.probing.shortest_pause == options.shortest_pause
       and result.probing.longest_pause == options.longest_pause
   }
@@ -179,7 +179,7 @@ pub fn Learner.report(edit self, at: Moment, cost: Cost, outcome: Outcome, wait:
   }
 
   claim every window: Window { @considers(window) == (old self).considers(window) }
-  claim @evidence.ledger.skew == old @evidence.ledger.skew
+  claim @clock_skew() == (old self).clock_skew()
 
   claim @probing.last_refusal
     == if succeeds and outcome is :refused { some(at) } else { old @probing.last_refusal }
@@ -281,7 +281,9 @@ fn Learner.first_allowed(self, now: Moment) -> Moment {
 // The claims above are written in terms of these definitions.
 
 // Every acceptance and refusal that has been reported.
-spec fn Learner.history(self) -> [Call] { @evidence.ledger.history }
+internal spec fn Learner.history(self) -> [Call] { @evidence.ledger.history }
+
+internal spec fn Learner.clock_skew(self) -> Duration { @evidence.ledger.skew }
 
 // The index of the call at which the learner last started over, or else 0.
 spec fn Learner.first_retained(self) -> Int { @evidence.first_retained.index }
@@ -321,7 +323,7 @@ pub spec fn Learner.is_safe(self, now: Moment, cost: Cost) -> Bool { @evidence.i
 
 // Whether it would even if each fixed window ended up to `clock_skew` sooner or later.
 pub spec fn Learner.is_safe_despite_skew(self, now: Moment, cost: Cost) -> Bool {
-  claim if @evidence.ledger.skew == 0s { result == @is_safe(now, cost) }
+  claim if @clock_skew() == 0s { result == @is_safe(now, cost) }
 
   @evidence.is_safe_despite_skew(now, cost)
 }

@@ -1,0 +1,65 @@
+// Laws that tie several of the Learner's calls together, as a user would make them. This file is
+// only here for its proofs, and the package's users can't import it.
+
+import ./ratelearner { Cost, Learner, Quota, Window }
+import ./src/ledger { Call, is_within_skew, load_of, worst_now, worst_view }
+
+// Take any limit that explains the retained calls, and a service with that limit whose clock is
+// within the skew of ours. It accepts a call that was planned as safe, even one that's made late.
+pub proof fn safe_call_is_accepted(
+  learner: Learner,
+  now: Moment,
+  cost: Cost,
+  made_at: Moment,
+  window: Window,
+  quota: Quota,
+  seen: [Call],
+  seen_at: Moment,
+) {
+  require learner.considers(window) and learner.is_explained_by(window, quota)
+  require is_within_skew(learner.history(), made_at, seen, seen_at, window, learner.clock_skew())
+
+  spec plan = learner.next_call(now, cost)
+  spec is_accepted = load_of(seen, window, seen_at) + cost <= quota
+
+  claim if not plan.is_probe and made_at >= plan.at { is_accepted }
+  claim if learner.next_safe_call(now, cost) is some(first) and made_at >= first { is_accepted }
+
+  ledger.worst_load_is_enough(
+    learner.history(),
+    made_at,
+    seen,
+    seen_at,
+    window,
+    learner.clock_skew(),
+  )
+}
+
+// At any time that the learner passes over, some service could refuse the call: one that has a
+// survivor's window and lower bound, and a clock that's within the skew of ours.
+pub proof fn delay_is_needed(learner: Learner, now: Moment, cost: Cost, sooner: Moment) {
+  require sooner >= now and learner.may_call(sooner)
+
+  spec calls = learner.history()
+  spec skew = learner.clock_skew()
+  spec plan = learner.next_call(now, cost)
+  spec could_be_refused = any survivor in learner.survivors() {
+    seen = worst_view(calls, sooner, survivor.window, skew)
+    seen_at = worst_now(sooner, survivor.window, skew)
+    is_within_skew(calls, sooner, seen, seen_at, survivor.window, skew)
+      and load_of(seen, survivor.window, seen_at) + cost > survivor.lower
+  }
+
+  claim if sooner < plan.at or (sooner == plan.at and plan.is_probe) { could_be_refused }
+  claim (learner.next_safe_call(now, cost) is some(first) and sooner >= first) or could_be_refused
+
+  prove every survivor in learner.survivors() {
+    seen = worst_view(calls, sooner, survivor.window, skew)
+    seen_at = worst_now(sooner, survivor.window, skew)
+    is_within_skew(calls, sooner, seen, seen_at, survivor.window, skew)
+      and load_of(seen, survivor.window, seen_at)
+        == ledger.worst_load_of(calls, survivor.window, sooner, skew)
+  } by {
+    ledger.worst_load_can_happen(calls, sooner, survivor.window, skew)
+  }
+}
