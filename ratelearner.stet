@@ -124,10 +124,22 @@ pub fn Learner.new(lengths: [Duration], options: Options = Options {}) -> Learne
 pub fn Learner.survivors(self) -> List<Candidate> {
   claim not result.is_empty()
 
+  // Each one is a window that the user listed, and none appears twice.
+  claim every survivor in result { @considers(survivor.window) }
+  claim result.all_distinct(survivor => survivor.window)
+
   // Each one's bounds hold just the quotas that explain the retained calls.
   claim every survivor in result {
     survivor.admits(survivor.lower) and every quota: Quota {
       survivor.admits(quota) == @is_explained_by(survivor.window, quota)
+    }
+  }
+
+  // Users read the bounds themselves, so this says the same without `admits`.
+  claim every survivor in result {
+    every quota: Quota {
+      (survivor.lower <= quota <= (survivor.upper else quota))
+        == @is_explained_by(survivor.window, quota)
     }
   }
 

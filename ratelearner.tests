@@ -12,6 +12,12 @@ test "each length gets a sliding candidate and a fixed one for each offset" {
   expect Learner.new([1m], Options { fixed_offsets: [0s, 30s] }).survivors().size == 3
 }
 
+test "a length or an offset that's listed twice counts once, wherever it comes" {
+  learner = Learner.new([1m, 1s, 60s], Options { fixed_offsets: [5s, 0s, 5s] })
+  expect learner.survivors().map(survivor => "{survivor.window}").join(", ")
+    == "sliding 60s, fixed 60s offset by 5s, fixed 60s, sliding 1s, fixed 1s offset by 5s, fixed 1s"
+}
+
 test "the lengths are checked" {
   expect Learner.new([]) fails :no_lengths
   expect Learner.new([1s, 0s]) fails :length_not_positive(0s)

@@ -28,6 +28,7 @@ pub type Evidence {
   pub readonly first_retained: ProofOnly<Position> = proof_only(Position { index: 0 }),
 }
   claim every candidate in @candidates { candidate.window.length <= @ledger.horizon }
+  claim @candidates.all_distinct(candidate => candidate.window)
   claim 0 <= @first_retained.index <= @ledger.history.size
   claim any candidate in @candidates { candidate.fits() }
 
@@ -43,7 +44,7 @@ pub spec fn is_exact(candidate: Candidate, calls: [Call], first: Int) -> Bool {
 }
 
 pub fn Evidence.new(windows: [Window], skew: Skew = 0s) -> Evidence {
-  proved require not windows.is_empty()
+  proved require not windows.is_empty() and windows.all_distinct(window => window)
   claim result.ledger.history.is_empty() and result.first_retained.index == 0
   claim result.ledger.skew == skew
   claim result.candidates == windows.map(window => Candidate { window })

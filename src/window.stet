@@ -87,6 +87,7 @@ pub spec fn is_listed(window: Window, lengths: [Duration], offsets: [Duration]) 
 pub fn list_windows(lengths: [Duration], offsets: [Duration]) -> List<Window> {
   proved require lengths.all(length => length > 0s)
   claim result.is_empty() == lengths.is_empty()
+  claim result.all_distinct(window => window)
   claim every window: Window { result.has(window) == is_listed(window, lengths, offsets) }
 
   var windows = List<Window>()
