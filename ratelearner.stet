@@ -30,7 +30,7 @@ pub data Options {
   clock_skew: Duration = 0s,
 
   // After a refusal, probes stop for a while. The pause doubles with each further refusal, and goes
-  // back to the shortest when a probe is accepted or the learner starts over.
+  // back to the shortest when the learner starts over, or a call beyond a lower bound is accepted.
   shortest_pause: Duration = 1s,
   longest_pause: Duration = 10m,
 }
@@ -91,8 +91,10 @@ pub fn Learner.new(lengths: [Duration], options: Options = Options {}) -> Learne
       or not (0s < options.shortest_pause <= options.longest_pause))
   claim if succeeds {
     result.history().is_empty()
+      and result.restarts == 0
       and result.wait_until is none
       and result.probing.last_refusal is none
+      and result.probing.pause == options.shortest_pause
   }
 
   claim if succeeds {
@@ -198,6 +200,20 @@ pub fn Learner.report(edit self, at: Moment, cost: Cost, outcome: Outcome, wait:
   claim @probing.shortest_pause == old @probing.shortest_pause
     and @probing.longest_pause == old @probing.longest_pause
 
+  // The pause is reset by starting over, or by the acceptance of a call that wasn't safe. Otherwise
+  // it's doubled by a refusal that comes once it's over.
+  claim if succeeds and teaches {
+    pause = old @probing.pause
+    is_over = old @probing.last_refusal is some(last) and at >= last + pause
+    if @restarts > old @restarts or (outcome is :accepted and not (old self).is_safe(at, cost)) {
+      @probing.pause == @probing.shortest_pause
+    } else if outcome is :refused and is_over {
+      @probing.pause == min(pause * 2, @probing.longest_pause)
+    } else {
+      @probing.pause == pause
+    }
+  }
+
   // This call's wait is in force, and so are all the earlier ones.
   claim every now: Moment {
     @is_waiting(now) == ((old self).is_waiting(now) or (wait > 0s and now < at + wait))
@@ -245,6 +261,12 @@ pub fn Learner.next_call(self, now: Moment, cost: Cost = 1) -> Plan {
     if now <= at <= result.at and @may_call(at) and @is_safe_despite_skew(at, cost) {
       result == Plan { at, is_probe: false }
     }
+  }
+
+  // A probe comes just when it's first due.
+  claim if result.is_probe { @is_probe_due(result.at, cost) }
+  claim every sooner: Moment {
+    if now <= sooner < result.at and @may_call(sooner) { not @is_probe_due(sooner, cost) }
   }
 
   // A probe keeps its distance from the last refusal.
@@ -328,6 +350,14 @@ pub spec fn Learner.is_waiting(self, now: Moment) -> Bool { @wait_until is some(
 
 pub spec fn Learner.may_call(self, now: Moment) -> Bool {
   not @is_waiting(now) and @evidence.ledger.is_current(now)
+}
+
+// Whether a call that isn't safe is worth the risk. That takes one pause after the last refusal if
+// some survivor might accept it, and otherwise four.
+pub spec fn Learner.is_probe_due(self, now: Moment, cost: Cost) -> Bool {
+  last = @probing.last_refusal else return true
+  pauses = if @evidence.has_chance(now, cost) { 1 } else { 4 }
+  now >= last + min(@probing.pause * pauses, @probing.longest_pause)
 }
 
 // Whether a call would stay within the lower bound of every survivor.

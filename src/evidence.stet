@@ -145,10 +145,23 @@ pub fn Evidence.first_safe(self, start: Moment, cost: Cost) -> Moment? {
   Moment.checked_from_micros(micros)
 }
 
+// Whether some limit that still fits would accept this call, however the skew falls.
+pub spec fn Evidence.has_chance(self, now: Moment, cost: Cost) -> Bool {
+  any candidate in @candidates {
+    needed = worst_load_of(@ledger.history, candidate.window, now, @ledger.skew) + cost
+    candidate.fits() and needed <= (candidate.upper else needed)
+  }
+}
+
 // Returns the first time from `start` on at which some limit that still fits would accept a call,
 // or none if none ever would.
 pub fn Evidence.first_possible(self, start: Moment, cost: Cost) -> Moment? {
   proved require @ledger.is_current(start)
+  claim every now: Moment {
+    if now >= start {
+      @has_chance(now, cost) == (result is some(earliest) and now >= earliest)
+    }
+  }
 
   var first = Int.max_value()
   for candidate in @candidates {

@@ -9,7 +9,7 @@ pub type Probing {
   pub readonly longest_pause: Duration,
 
   // No probe is made until this long after the last refusal.
-  pause: Duration,
+  pub readonly pause: Duration,
   pub readonly last_refusal: Moment? = none,
 } where 0s < shortest_pause <= pause <= longest_pause
 
