@@ -68,10 +68,12 @@ fn Model.verdicts(self, survivors: [Survivor], at: Int, cost: Int, skew: Int) ->
 
 fn Model.last_refusal(self) -> Int? { @calls.last_where(call => not call.is_accepted)?.at }
 
-fn Model.report(edit self, at: Int, cost: Int, outcome: Outcome, wait: Int) {
-  @wait_ends.push(at + wait)
+// Returns false if the report came too late to be taken.
+fn Model.report(edit self, at: Int, cost: Int, outcome: Outcome, wait: Int) -> Bool {
+  if wait > 0 { @wait_ends.push(at + wait) }
+  if outcome is not :unrelated_error and @calls.any(call => call.at > at) { return false }
   match outcome {
-    :unrelated_error => return
+    :unrelated_error => return true
     :accepted => if @verdicts(@survivors(), at, cost, 0).has(false) { @pause = shortest_pause }
     :refused => if @last_refusal() is some(last) and at - last >= @pause {
       @pause = min(2 * @pause, longest_pause)
@@ -84,6 +86,8 @@ fn Model.report(edit self, at: Int, cost: Int, outcome: Outcome, wait: Int) {
     @restarts += 1
     @pause = shortest_pause
   }
+
+  true
 }
 
 fn Model.check_survivors(self, learner: Learner) {
@@ -100,8 +104,10 @@ fn Model.check_survivors(self, learner: Learner) {
 
 fn Model.check_plan(self, learner: Learner, now: Int, cost: Int) {
   survivors = @survivors()
-  start = max(now, @wait_ends.max() else now)
-  seconds = List.filled_by(longest_pause + 1, n => start + n)
+  start = max(now, (@wait_ends + @calls.map(call => call.at)).max() else now)
+
+  // By the last of these, any pause is over and every call has left its window.
+  seconds = List.filled_by(longest_pause + 2 * @skew + 1, n => start + n)
   safe = seconds.filter(at => not @verdicts(survivors, at, cost, @skew).has(false))
   expect learner.next_safe_call(Moment.from_seconds(now), cost)?.seconds() == safe.first()
 
@@ -120,23 +126,68 @@ type Cost = Int where 1 <= it <= 3
 data Step { delay: Small, cost: Cost, outcome: Outcome, wait: Small?, next_cost: Cost }
 type Steps = List<Step> where it.size <= 30
 
-test "the learner agrees with the model, whatever is reported" (steps: Steps, has_skew: Bool) {
-  skew = if has_skew { 1 } else { 0 }
-  var learner = Learner.new(lengths.map(n => n * 1s), Options {
+// A learner and a model that are told the same things.
+type Pair { learner: Learner, model: Model }
+
+fn Pair.new(skew: Int) -> Pair {
+  learner = Learner.new(lengths.map(n => n * 1s), Options {
     fixed_offsets: offsets.map(n => n * 1s),
     clock_skew: skew * 1s,
     shortest_pause: shortest_pause * 1s,
     longest_pause: longest_pause * 1s,
   })
 
+  Pair { learner, model: Model { skew } }
+}
+
+fn Pair.report(edit self, at: Int, cost: Int, outcome: Outcome, wait: Int) {
+  moment = Moment.from_seconds(at)
+  if @model.report(at, cost, outcome, wait) {
+    @learner.report(moment, cost, outcome, wait * 1s)
+  } else {
+    expect @learner.report(moment, cost, outcome, wait * 1s) fails :out_of_order(_)
+  }
+
+  @model.check_survivors(@learner)
+}
+
+// The larger skews are longer than the shortest window.
+test "the learner agrees with the model, whatever is reported" (steps: Steps, skew: Small) {
   // It begins before 1970, so that times of both signs are tried.
-  var model = Model { skew }, now = -12
+  var pair = Pair.new(skew), now = -12
   for step in steps {
     now += step.delay
-    wait = step.wait else 0
-    learner.report(Moment.from_seconds(now), step.cost, step.outcome, wait * 1s)
-    model.report(now, step.cost, step.outcome, wait)
-    model.check_survivors(learner)
-    model.check_plan(learner, now, step.next_cost)
+    pair.report(now, step.cost, step.outcome, step.wait else 0)
+    pair.model.check_plan(pair.learner, now, step.next_cost)
+  }
+}
+
+type Jump = Int where -4 <= it <= 12
+data WildStep { jump: Jump, cost: Cost, outcome: Outcome, wait: Jump, asked_after: Jump }
+type WildSteps = List<WildStep> where it.size <= 30
+
+test "it agrees when the clock is set back, or the caller goes quiet" (
+  steps: WildSteps,
+  skew: Small,
+) {
+  var pair = Pair.new(skew), now = -12
+  for step in steps {
+    now += step.jump
+    pair.report(now, step.cost, step.outcome, step.wait)
+    pair.model.check_plan(pair.learner, now + step.asked_after, step.cost)
+  }
+}
+
+// Among these, the third call comes just before and just after the ledger may drop the second.
+test "it agrees about any three accepted calls, however they're spaced" {
+  skew = each(0..=2)
+  for first in 0..5 {
+    for second in first..first + 6 {
+      for third in second..second + 11 {
+        var pair = Pair.new(skew)
+        for at in [first, second, third] { pair.report(at, 1, :accepted, 0) }
+        pair.model.check_plan(pair.learner, third, 1)
+      }
+    }
   }
 }
