@@ -159,6 +159,16 @@ test "a service that refuses everything is tried less and less often" {
   expect seconds == [0, 4, 12, 28, 48, 68, 88, 108]
 }
 
+test "by default, it settles down to one try every ten minutes" {
+  var learner = Learner.new([1s]), now = after(0s)
+  for _ in 0..20 {
+    now = learner.next_call(now).at
+    learner.report(now, 1, :refused)
+  }
+
+  expect learner.next_call(now) == Plan { at: now + 10m, is_probe: true }
+}
+
 test "skew keeps calls clear of the end of a fixed window" {
   expect Learner.new([1m], Options { clock_skew: -1s }) fails :negative_skew
 

@@ -28,6 +28,7 @@ pub type Evidence {
   pub readonly first_retained: ProofOnly<Position> = proof_only(Position { index: 0 }),
 }
   claim every candidate in @candidates { candidate.window.length <= @ledger.horizon }
+  claim any candidate in @candidates { candidate.window.length == @ledger.horizon }
   claim @candidates.all_distinct(candidate => candidate.window)
   claim 0 <= @first_retained.index <= @ledger.history.size
   claim any candidate in @candidates { candidate.fits() }

@@ -77,6 +77,11 @@ pub fn Ledger.record(edit self, call: Call) {
   proved require @is_current(call.at) and call.cost <= Int.max_value() - @spent
   claim @history == old @history + [call] and @horizon == old @horizon and @skew == old @skew
 
+  // Old calls don't pile up: either half of the entries go, or the newer half is still needed.
+  claim @entries.size <= old @entries.size / 2 or every entry in @entries[@entries.size / 2..] {
+    call.at.micros() - entry.at.micros() < @horizon.micros() + 2 * @skew.micros()
+  }
+
   @entries.push(Entry { at: call.at, spent_before: @spent })
   @spent += call.charge()
   @latest = call.at

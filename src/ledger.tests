@@ -43,3 +43,16 @@ test "with skew, a long run keeps only the recent calls, whether they're accepte
     expect min(n + 1, 16) <= ledger.entries.size <= 32
   }
 }
+
+test "a burst is forgotten within a few calls, once it has expired" {
+  var ledger = Ledger.new(10s)
+  for _ in 0..1000 {
+    ledger.record(Call { at: second(0), cost: 1, is_accepted: true })
+  }
+
+  for _ in 0..10 {
+    ledger.record(Call { at: second(10), cost: 1, is_accepted: true })
+  }
+
+  expect ledger.entries.size <= 20 and ledger.load(sliding, second(10)) == 10
+}
