@@ -25,7 +25,11 @@ pub fn Candidate.admits(self, quota: Quota) -> Bool {
 }
 
 // Whether any quota is within the bounds.
-pub fn Candidate.fits(self) -> Bool { @admits(@lower) }
+pub fn Candidate.fits(self) -> Bool {
+  claim result == any quota: Quota { @admits(quota) }
+
+  @admits(@lower)
+}
 
 // Returns the candidate without the quotas that would have given the call another result. `load`
 // is how much of the quota was in use when the call was made.
