@@ -23,15 +23,21 @@
    service's wait when it does.
 7. I'm never held back from a safe call (except for the clock skew that I asked for), or held back
    for good, and probes don't hammer a service that has just refused me.
+8. With a clock skew, my calls are paced as if each fixed window might end that much sooner or
+   later, and are held no longer than that needs.
+9. Each survivor is a window that I listed, and appears once.
 
 ## Other rules
 - A call costs at least 1. A quota may be 0, which explains a service that refuses everything.
 - A call stops counting in a sliding window exactly one length after it was made.
 - Calls with the same time are taken in the order that they're reported.
 - A length or an offset that's listed twice counts once. With no offsets, all candidates slide.
+- Offsets that differ are separate candidates, even if their windows coincide, as a minute's do at
+  `0s` and `8h`.
 - A wait is counted from its report's time, has no upper limit, and isn't evidence about the window.
   One that's zero or negative is no wait, and a short one doesn't cancel a longer one.
 - An unrelated error may be reported out of order. A probe that meets one is still due.
 - A refusal that comes during a pause starts the pause again, but doesn't double it.
+- If a call is a probe only because of the skew, its acceptance doesn't reset the pause.
 - If `now` is before the latest acceptance or refusal, no call is planned before that report's time.
 - A call that costs more than every upper bound isn't rejected. It's planned as a probe.

@@ -51,11 +51,12 @@ demo/main.stet is a whole program, which finds a pretend service's limit in abou
 
 ## Probes
 Until the first refusal nothing is held back, and each call that goes beyond what has been seen is a
-probe. After a refusal, safe calls carry on, but probes pause. The pause doubles with each refusal,
-and is reset when a risky call is accepted or the learner starts over. The next probe then comes as
-soon as some survivor might accept it. If none might, it comes anyway after four pauses (at most
-`longest_pause`), which is how a raised quota is noticed. So a caller who always wants more than the
-quota settles down to one refusal every ten minutes.
+probe. After a refusal, safe calls carry on, but probes pause. The pause doubles, up to
+`longest_pause`, with each refusal that comes after it's over. It's reset when the learner starts
+over, or a call beyond some survivor's lower bound is accepted. After the pause, the next probe
+comes as soon as some survivor might accept it, however the skew falls. If none might, it comes
+anyway after four pauses (at most `longest_pause`), which is how a raised quota is noticed. So a
+caller who always wants more than the quota settles down to one refusal every ten minutes.
 
 ## Limits
 - Use one learner for each quota, make one call at a time, and report them all. It knows nothing of
@@ -68,21 +69,46 @@ quota settles down to one refusal every ten minutes.
   program took 33 MB, and 2 µs to plan and report each call.
 
 ## What's proved
-A *retained* call is an acceptance or a refusal since the learner last started over.
-- There's always a survivor. Its bounds hold exactly the quotas that would have given every retained
-  call its result, and no listed window is dropped while some quota would.
-- A call that isn't marked as a probe is within every survivor's lower bound, even if it's made late,
-  so long as no other is made first.
-- If a listed window and some quota explain every report, that limit is never ruled out, and it
-  accepts every call that isn't a probe.
-- No call is planned before the end of any wait that was reported, even by a report that failed.
-- An unrelated error changes nothing but the wait.
+A *retained* call is an acceptance or a refusal since the learner last started over. A call is
+*safe* if it's within every survivor's lower bound, even when each fixed window may end up to
+`clock_skew` sooner or later.
+
+**Learning**
+- There's always a survivor. Each is one of the windows that you listed, and appears once.
+- A survivor's bounds hold exactly the quotas that would have given every retained call its result,
+  and no listed window is dropped while some quota would.
+- If a listed window and some quota explain every report, that limit is never ruled out.
+- An unrelated error, or a report that fails, changes nothing but the wait.
 - The learner starts over exactly when nothing fits, and still counts the earlier calls.
-- A probe is at least `shortest_pause` after the last refusal. No call is held for more than
-  `longest_pause` after it, except for a wait or a clock that's behind the reports.
-- With no `clock_skew`, no safe time is passed over, and no safe call is marked as a probe.
+
+**Pacing**
+- No call is planned before the end of any wait that was reported, even by a report that failed.
+- A call that isn't marked as a probe is safe, even if it's made late, so long as no other is made
+  first. So is one that's made at or after the time from `next_safe_call`.
+- A service accepts such a call if its limit is listed and explains the retained calls, and its
+  clock is within `clock_skew` of yours.
+- No safe time is passed over, except for a wait or a clock that's behind the reports, and no safe
+  call is marked as a probe. So `clock_skew` holds a call no longer than it has to: at any other
+  time that's passed over, a service with some survivor's window and lower bound, and a clock within
+  the skew, could have refused it.
+- A probe comes just when it's due, and the pause doubles and is reset as [Probes](#probes) says.
+- A probe is at least `shortest_pause` after the last refusal. `next_call` holds no call for more
+  than `longest_pause` after it, except for a wait or a clock that's behind the reports.
+
+## Where the proofs stop
+- They're about the calls as you reported them. Skew is allowed for in pacing, but not in learning,
+  so a service whose clock differs from yours may have a limit that doesn't explain your reports.
+  Its calls may then be refused, even those that aren't probes.
+- With a fixed window, the service's clock may be off by a different amount at each call. With a
+  sliding one it has to be off by the same amount, so varying network delay isn't covered.
+- They take `Window.counts` in src/window.stet as the meaning of a fixed and a sliding window.
+- A wait or a pause that would outlast the last `Moment`, in the year 20237, ends there.
+- Every index and sum is proved to be in range, except that overflow of `restarts` is checked at run
+  time. So is a cost of less than 1, unless your own code rules it out.
 
 ## What's only tested
-Exactly when probes come and how far `clock_skew` delays a call are tested against a slow model.
-That the learner finds a limit, uses all of it, is seldom refused and follows a change is tested
-against simulated services. Memory and speed were measured with test/large.stet.
+- That the learner finds a limit, uses all of it, is seldom refused and follows a change is tested
+  against simulated services. They and a slow model have their own definitions of the windows.
+- The defaults, the order of the survivors, which error a failure gives, and all the messages.
+- Memory and speed. It's proved that each recorded call either halves the list of calls or finds its
+  newer half still recent, but what that costs was only measured, with test/large.stet.

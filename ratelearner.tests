@@ -18,6 +18,10 @@ test "a length or an offset that's listed twice counts once, wherever it comes" 
     == "sliding 60s, fixed 60s offset by 5s, fixed 60s, sliding 1s, fixed 1s offset by 5s, fixed 1s"
 }
 
+test "offsets that differ are kept apart, even if their windows coincide" {
+  expect Learner.new([1m], Options { fixed_offsets: [0s, 8h] }).survivors().size == 3
+}
+
 test "the lengths are checked" {
   expect Learner.new([]) fails :no_lengths
   expect Learner.new([1s, 0s]) fails :length_not_positive(0s)
