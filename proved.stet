@@ -53,6 +53,11 @@ pub proof fn delay_is_needed(learner: Learner, now: Moment, cost: Cost, sooner: 
   claim if sooner < plan.at or (sooner == plan.at and plan.is_probe) { could_be_refused }
   claim (learner.next_safe_call(now, cost) is some(first) and sooner >= first) or could_be_refused
 
+  // Some survivor's worst load leaves no room for the call, and that load can really happen.
+  prove learner.is_safe_despite_skew(sooner, cost) or any survivor in learner.survivors() {
+    ledger.worst_load_of(calls, survivor.window, sooner, skew) + cost > survivor.lower
+  }
+
   prove every survivor in learner.survivors() {
     seen = worst_view(calls, sooner, survivor.window, skew)
     seen_at = worst_now(sooner, survivor.window, skew)
