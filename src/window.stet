@@ -90,9 +90,13 @@ pub fn list_windows(lengths: [Duration], offsets: [Duration]) -> List<Window> {
   claim result.all_distinct(window => window)
   claim every window: Window { result.has(window) == is_listed(window, lengths, offsets) }
 
-  var windows = List<Window>()
-  for length in lengths {
-    windows.push_unique(Window { length, kind: :sliding })
+  var windows = Set<Window>()
+  for i, length in lengths {
+    invariant every window: Window {
+      windows.has(window) == is_listed(window, lengths[..i], offsets)
+    }
+
+    windows.add(Window { length, kind: :sliding })
     spec before = windows
     for j, offset in offsets {
       invariant every window: Window {
@@ -101,9 +105,9 @@ pub fn list_windows(lengths: [Duration], offsets: [Duration]) -> List<Window> {
             or (window.length == length and window.kind is :fixed(done) and offsets[..j].has(done)))
       }
 
-      windows.push_unique(Window { length, kind: :fixed(offset) })
+      windows.add(Window { length, kind: :fixed(offset) })
     }
   }
 
-  windows
+  windows.into_list()
 }
