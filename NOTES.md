@@ -1,11 +1,28 @@
 # Notes
 
 ## Open questions about the spec
+- **Should learning allow for delay and skew?** The spec says that a survivor explains the calls
+  "exactly", so they're judged by their reported times. When answers take a varying time, that rules
+  out the real limit again and again, and `clock_skew` can make it worse (see Limits in README.md).
+  The alternative is to report when each call was sent and answered, and to keep a candidate if any
+  time between those explains it. That changes `report`, and loosens the bounds.
+- **May the service's clock jump about within `clock_skew`?** It's taken to, so a skew as long as a
+  fixed window costs two thirds of the quota. A clock that's off by a steady amount would allow it
+  all, by pacing as for a sliding window, but rule 8 would have to go.
+- **What if the caller's clock is set back a long way?** Calls are held until it catches up, so one
+  report that's dated a year ahead stops them for a year. The alternative is to start over.
+- **Should the total cost be limited for a learner's whole life?** It has to fit in an Int. Beyond
+  that, reports fail and teach nothing, though calls are still planned as safe. That takes costs as
+  large as 10^12 on nine million calls. The alternative is to limit only the longest window's total.
 - **Where does a fixed window begin?** The user lists only lengths. Fixed windows are taken to begin
   on the clock (each UTC minute, hour or day), and the user may list other offsets. An offset that
   isn't listed isn't inferred.
+- **Are offsets whose windows coincide one candidate?** They're kept apart, as a minute's are at
+  `0s` and `8h`. That changes no plan, but there may always be several survivors. The alternative is
+  to reduce each offset by its length, so that a survivor may show one that wasn't listed.
 - **Does a refused or failed call use up quota?** It's taken to use none. A call that got past the
-  limiter and was charged, such as one answered with a 404, should be reported as accepted.
+  limiter and was charged, such as one answered with a 404, should be reported as accepted. If a
+  service does charge for refusals, the learner keeps starting over, and gets fewer calls through.
 - **Which evidence is "retained"?** Every acceptance and refusal since the learner last started
   over, including the one that made it start over.
 - **How rare is an "occasional" probe?** A probe that's accepted costs nothing, so probes follow one
@@ -32,8 +49,6 @@
 - A call stops counting in a sliding window exactly one length after it was made.
 - Calls with the same time are taken in the order that they're reported.
 - A length or an offset that's listed twice counts once. With no offsets, all candidates slide.
-- Offsets that differ are separate candidates, even if their windows coincide, as a minute's do at
-  `0s` and `8h`.
 - A wait is counted from its report's time, has no upper limit, and isn't evidence about the window.
   One that's zero or negative is no wait, and a short one doesn't cancel a longer one.
 - An unrelated error may be reported out of order. A probe that meets one is still due.

@@ -39,7 +39,7 @@ demo/main.stet is a whole program, which finds a pretend service's limit in abou
 | `Learner.new(lengths, options)` | Starts with no evidence. It fails if there's no length, or a length or an option is out of range. |
 | `next_call(now, cost)` | Returns the earliest sensible time `at`, and `is_probe` if the call isn't known to be safe. |
 | `next_safe_call(now, cost)` | Returns the earliest safe time, for a call that mustn't be a probe, or none if there isn't one. |
-| `report(at, cost, outcome, wait)` | Takes `:accepted`, `:refused` or `:unrelated_error`, with the time of the answer and any Retry-After. It fails on an acceptance or a refusal that's earlier than the last one, or if the total cost would overflow an Int. |
+| `report(at, cost, outcome, wait)` | Takes `:accepted`, `:refused` or `:unrelated_error`, with the time of the answer and any Retry-After. It fails on an acceptance or a refusal that's earlier than the last one, or if its cost and that of every call ever accepted would overflow an Int. |
 | `survivors()` | Lists the candidates that still fit, each with its `window`, `lower` and `upper`. |
 | `restarts`, `wait_until` | How often it has started over, and when the service's waits end. |
 
@@ -56,17 +56,27 @@ probe. After a refusal, safe calls carry on, but probes pause. The pause doubles
 over, or a call beyond some survivor's lower bound is accepted. After the pause, the next probe
 comes as soon as some survivor might accept it, however the skew falls. If none might, it comes
 anyway after four pauses (at most `longest_pause`), which is how a raised quota is noticed. So a
-caller who always wants more than the quota settles down to one refusal every ten minutes.
+caller who always wants more than the quota settles down to one refusal every ten minutes, as long
+as the learner doesn't start over.
 
 ## Limits
 - Use one learner for each quota, make one call at a time, and report them all. It knows nothing of
   calls that are still in flight, or of other clients.
-- A candidate is one limit. If the service has two at once, or a length or an offset that you didn't
-  list, the learner keeps starting over. It still paces, with more refusals and fewer calls.
+- A candidate is one limit. If the service has two at once, a token bucket, or a length or an offset
+  that you didn't list, the learner may keep starting over, or settle on a limit that isn't the real
+  one. It still paces, with more refusals and fewer calls.
 - Evidence is taken exactly as reported. Network delay or clock skew near the edge of a window can
-  contradict the real limit, and that costs a restart.
+  rule out the real limit, and if the delay varies, that keeps happening. Against 5 calls a second,
+  with answers that took 20 to 260 ms, about 50 calls an hour were refused, and some weren't probes.
+- Keep `clock_skew` small beside your shortest length, and don't raise it to cover slow answers. In
+  that same run with a fixed window, 300 ms of it meant about 900 refusals an hour. While a fixed
+  window of 1s survives, a skew of 1s leaves you a third of the quota.
+- If your clock is set back, no call is planned until it reaches the latest report's time again,
+  however long that takes. To go on sooner, make a new learner, once `wait_until` has passed.
 - Memory is in proportion to the calls in your longest window. With a million of them, a whole
   program took 33 MB, and 2 µs to plan and report each call.
+- Time is in proportion to the candidates. With four lengths and every minute of the day as an
+  offset, each call took 0.4 ms.
 
 ## What's proved
 A *retained* call is an acceptance or a refusal since the learner last started over. A call is
@@ -111,4 +121,4 @@ A *retained* call is an acceptance or a refusal since the learner last started o
   against simulated services. They and a slow model have their own definitions of the windows.
 - The defaults, the order of the survivors, which error a failure gives, and all the messages.
 - Memory and speed. It's proved that each recorded call either halves the list of calls or finds its
-  newer half still recent, but what that costs was only measured, with test/large.stet.
+  newer half still recent, but what that costs was only measured, with the scripts in test/.
