@@ -6,27 +6,6 @@
   out the real limit again and again, and `clock_skew` can make it worse (see Limits in README.md).
   The alternative is to report when each call was sent and answered, and to keep a candidate if any
   time between those explains it. That changes `report`, and loosens the bounds.
-- **May the service's clock jump about within `clock_skew`?** It's taken to, so a skew as long as a
-  fixed window costs two thirds of the quota. A clock that's off by a steady amount would allow it
-  all, by pacing as for a sliding window, but rule 8 would have to go.
-- **What if the caller's clock is set back a long way?** Calls are held until it catches up, so one
-  report that's dated a year ahead stops them for a year. The alternative is to start over.
-- **Should the total cost be limited for a learner's whole life?** It has to fit in an Int. Beyond
-  that, reports fail and teach nothing, though calls are still planned as safe. That takes costs as
-  large as 10^12 on nine million calls. The alternative is to limit only the longest window's total.
-- **Where does a fixed window begin?** The user lists only lengths. Fixed windows are taken to begin
-  on the clock (each UTC minute, hour or day), and the user may list other offsets. An offset that
-  isn't listed isn't inferred.
-- **Are offsets whose windows coincide one candidate?** They're kept apart, as a minute's are at
-  `0s` and `8h`. That changes no plan, but there may always be several survivors. The alternative is
-  to reduce each offset by its length, so that a survivor may show one that wasn't listed.
-- **Does a refused or failed call use up quota?** It's taken to use none. A call that got past the
-  limiter and was charged, such as one answered with a 404, should be reported as accepted. If a
-  service does charge for refusals, the learner keeps starting over, and gets fewer calls through.
-- **Which evidence is "retained"?** Every acceptance and refusal since the learner last started
-  over, including the one that made it start over.
-- **How rare is an "occasional" probe?** A probe that's accepted costs nothing, so probes follow one
-  another until one is refused. It's the refusals that are spaced out.
 
 ## Rules that must always hold
 1. Every surviving candidate explains all the retained acceptances and refusals exactly, and none
@@ -45,6 +24,18 @@
 9. Each survivor is a window that I listed, and appears once.
 
 ## Other rules
+- The service's clock may jump about within `clock_skew`, as far as a fixed window is concerned.
+- If the caller's clock is set back, calls are held until it catches up, however long that takes.
+- The total cost has to fit in an Int over a learner's whole life. Beyond that, reports fail and
+  teach nothing, though calls are still planned as safe.
+- Fixed windows begin only at the listed offsets. Offsets whose windows coincide, as a minute's do
+  at `0s` and `8h`, stay separate candidates.
+- A refused or failed call uses no quota. One that got past the limiter and was charged, such as one
+  answered with a 404, should be reported as accepted.
+- The retained evidence is every acceptance and refusal since the learner last started over,
+  including the one that made it start over.
+- It's the refusals that are spaced out, not the probes, which follow one another until one is
+  refused.
 - A call costs at least 1. A quota may be 0, which explains a service that refuses everything.
 - A call stops counting in a sliding window exactly one length after it was made.
 - Calls with the same time are taken in the order that they're reported.
@@ -54,5 +45,4 @@
 - An unrelated error may be reported out of order. A probe that meets one is still due.
 - A refusal that comes during a pause starts the pause again, but doesn't double it.
 - If a call is a probe only because of the skew, its acceptance doesn't reset the pause.
-- If `now` is before the latest acceptance or refusal, no call is planned before that report's time.
 - A call that costs more than every upper bound isn't rejected. It's planned as a probe.
