@@ -38,9 +38,12 @@
   refused.
 - A call costs at least 1. A quota may be 0, which explains a service that refuses everything.
 - A call stops counting in a sliding window exactly one length after it was made.
+- A report with no sending time is of a call that was sent at the time of its answer.
+- An acceptance or a refusal fails as `out_of_order` if it was sent after its own answer, or before
+  the answer of the last acceptance or refusal. An unrelated error's sending time is ignored.
 - Calls with the same time are taken in the order that they're reported.
 - A length or an offset that's listed twice counts once. With no offsets, all candidates slide.
-- A wait is counted from its report's time, has no upper limit, and isn't evidence about the window.
+- A wait is counted from its answer, has no upper limit, and isn't evidence about the window.
   One that's zero or negative is no wait, and a short one doesn't cancel a longer one.
 - An unrelated error may be reported out of order. A probe that meets one is still due.
 - A refusal that comes during a pause starts the pause again, but doesn't double it.

@@ -53,12 +53,16 @@ SetupError is Shown {
 // - unrelated_error: anything else, such as a lost connection.
 pub type Outcome = accepted | refused | unrelated_error
 
+// `out_of_order` covers both ways in which a report's times can run backward, since a new case
+// would break users' matches. It holds the last call's answer, if this call was sent before that,
+// and otherwise this call's sending, which came after its own answer.
 pub type ReportError = out_of_order(Moment) | total_cost_too_large
 
 ReportError is Shown {
   fn text(self) -> Text {
     match self {
-      :out_of_order(latest) => "a later call, at {latest}, has already been reported"
+      :out_of_order(later) => "a later call, at {later}, has already been reported, "
+        + "or this one was answered before it was sent"
       :total_cost_too_large => "the total cost of the calls doesn't fit in an Int"
     }
   }
@@ -166,21 +170,31 @@ pub fn Learner.survivors(self) -> List<Candidate> {
   @evidence.candidates.filter(candidate => candidate.fits())
 }
 
-// Tells the learner how a call went. `at` is best taken when the answer arrives. `wait` is how
-// long from then the service asked to be left alone, as in a Retry-After header.
+// Tells the learner how a call went. `at` is when the answer arrived, and `wait` is how long from
+// then the service asked to be left alone, as in a Retry-After header. `sent` is when the call was
+// sent, which is otherwise taken to be `at`.
 //
-// Acceptances and refusals have to be reported in order of time, since each is judged by the calls
-// before it. A report that fails teaches nothing, but its wait is still honored.
-pub fn Learner.report(edit self, at: Moment, cost: Cost, outcome: Outcome, wait: Duration = 0s)
-    fails ReportError {
+// Acceptances and refusals have to be reported in order of time, and can't overlap, since each is
+// judged by the calls before it. A report that fails teaches nothing, but its wait is still
+// honored.
+pub fn Learner.report(
+  edit self,
+  at: Moment,
+  cost: Cost,
+  outcome: Outcome,
+  wait: Duration = 0s,
+  sent: Moment? = none,
+) fails ReportError {
   spec teaches = outcome is not :unrelated_error
+  spec reported = Call { sent: sent else at, at, cost, is_accepted: outcome is :accepted }
 
   claim fails
     == (teaches
-      and (not old @evidence.ledger.is_current(at)
+      and (reported.sent > at
+        or not old @evidence.ledger.is_current(reported.sent)
         or old @evidence.ledger.spent + cost > Int.max_value()))
   claim if succeeds and teaches {
-    @history() == (old self).history() + [Call { at, cost, is_accepted: outcome is :accepted }]
+    @history() == (old self).history() + [reported]
   } else {
     identical(self, Learner { ..old self, wait_until: @wait_until })
   }
@@ -224,14 +238,16 @@ pub fn Learner.report(edit self, at: Moment, cost: Cost, outcome: Outcome, wait:
   }
 
   if outcome is :unrelated_error { return }
-  if @evidence.ledger.latest is some(latest) and at < latest { fail :out_of_order(latest) }
+
+  call = Call { sent: sent else at, at, cost, is_accepted: outcome is :accepted }
+  if @evidence.ledger.latest is some(latest) and call.sent < latest { fail :out_of_order(latest) }
+  if at < call.sent { fail :out_of_order(call.sent) }
   if cost > Int.max_value() - @evidence.ledger.spent { fail :total_cost_too_large }
 
-  is_accepted = outcome is :accepted
-  is_lucky = is_accepted and @evidence.is_risky(at, cost)
-  starts_over = @evidence.add(Call { at, cost, is_accepted })
+  is_lucky = call.is_accepted and @evidence.is_risky(at, cost)
+  starts_over = @evidence.add(call)
   if starts_over { @restarts += 1 }
-  if not is_accepted { @probing.note_refusal(at) }
+  if not call.is_accepted { @probing.note_refusal(at) }
   if is_lucky or starts_over { @probing.note_surprise() }
 }
 

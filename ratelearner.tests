@@ -59,6 +59,31 @@ test "a report that's late or too large fails, and changes nothing" {
   expect learner.knowledge() == after_a_burst().knowledge()
 }
 
+// Reports a call that costs 1, with both of its times.
+fn Learner.see(edit self, outcome: Outcome, sent: Duration, answered: Duration) {
+  @report(after(answered), 1, outcome, sent: after(sent))
+}
+
+fn one_sliding(length: Duration) -> Learner { Learner.new([length], Options { fixed_offsets: [] }) }
+
+test "a call that's sent after its own answer, or before the last one, teaches nothing" {
+  var learner = one_sliding(1s)
+  learner.see(:accepted, 0s, 1s)
+  expect learner.report(after(2s), 1, :refused, 5s, sent: after(3s)) fails :out_of_order(after(3s))
+  expect learner.see(:accepted, 500ms, 2s) fails :out_of_order(after(1s))
+  learner.see(:unrelated_error, 3s, 2s)
+  expect learner.summary() == "at least 1 per sliding 1s"
+  expect learner.next_call(after(2s)) == safe_at(7s)
+}
+
+test "a call may be sent just as the last one is answered" {
+  outcome = each(Outcome.accepted, :refused)
+  var learner = one_sliding(1s)
+  learner.see(outcome, 0s, 1s)
+  expect learner.see(outcome, 1s - 1us, 2s) fails :out_of_order(after(1s))
+  expect learner.see(outcome, 1s, 2s) succeeds
+}
+
 test "a safe call waits for the slowest survivor" {
   var learner = after_a_burst()
   expect learner.next_safe_call(after(50s)) == after(110s)
@@ -210,5 +235,6 @@ test "a failure's message says what was wrong" {
   expect "{SetupError.negative_skew}".contains("clock_skew")
   expect "{SetupError.invalid_pauses}".contains("shortest_pause")
   expect "{ReportError.out_of_order(after(50s))}".contains("1970-01-01T00:00:50")
+  expect "{ReportError.out_of_order(after(50s))}".contains("answered before it was sent")
   expect "{ReportError.total_cost_too_large}".contains("total cost")
 }

@@ -1,6 +1,8 @@
 const unknown = Candidate { window: Window { length: 1s, kind: :sliding } }
 
-fn call(cost: Int, is_accepted: Bool) -> Call { Call { at: Moment.epoch(), cost, is_accepted } }
+fn call(cost: Int, is_accepted: Bool) -> Call {
+  Call { sent: Moment.epoch(), at: Moment.epoch(), cost, is_accepted }
+}
 
 test "acceptances raise the lower bound, and refusals bring down the upper one" {
   var candidate = unknown.narrowed(call(2, true), 3)

@@ -60,7 +60,7 @@ pub fn Evidence.new(windows: [Window], skew: Skew = 0s) -> Evidence {
 
 // Learns from a call. Returns true if that left no candidate, so that it had to start over.
 pub fn Evidence.add(edit self, call: Call) -> Bool {
-  proved require @ledger.is_current(call.at) and call.cost <= Int.max_value() - @ledger.spent
+  proved require @ledger.can_record(call)
   claim @ledger.history == old @ledger.history + [call] and @ledger.skew == old @ledger.skew
   claim @candidates.size == old @candidates.size
   claim every i, candidate in @candidates { candidate.window == (old @candidates)[i].window }
@@ -87,8 +87,7 @@ pub fn Evidence.add(edit self, call: Call) -> Bool {
 }
 
 fn narrow(candidate: Candidate, ledger: Ledger, call: Call) -> Candidate {
-  proved require ledger.is_current(call.at) and call.cost <= Int.max_value() - ledger.spent
-  proved require candidate.window.length <= ledger.horizon
+  proved require ledger.can_record(call) and candidate.window.length <= ledger.horizon
 
   candidate.narrowed(call, ledger.load(candidate.window, call.at))
 }

@@ -5,7 +5,8 @@ const windows = [
 ]
 
 fn Evidence.see(edit self, second: Int, is_accepted: Bool) -> Bool {
-  @add(Call { at: Moment.from_seconds(second), cost: 1, is_accepted })
+  at = Moment.from_seconds(second)
+  @add(Call { sent: at, at, cost: 1, is_accepted })
 }
 
 fn Evidence.summary(self) -> Text {

@@ -8,8 +8,8 @@ import ./window { Length, Skew, Window }
 // A call has to cost something, since no quota would explain the refusal of a free one.
 pub type Cost = Int where it >= 1
 
-// A call that the service accepted, or refused for being over the quota.
-pub data Call { at: Moment, cost: Cost, is_accepted: Bool }
+// A call that the service accepted, or refused for being over the quota. It was answered at `at`.
+pub data Call { sent: Moment, at: Moment, cost: Cost, is_accepted: Bool }
 
 // How much of the quota a call uses up.
 pub fn Call.charge(self) -> Int {
@@ -45,7 +45,7 @@ pub type Ledger {
   // The total cost of all the calls that were ever accepted.
   pub readonly spent: Total = 0,
 
-  // The time of the latest call.
+  // When the latest call was answered.
   pub readonly latest: Moment? = none,
 
   // The entries are the end of the history. The rest of it is too old to count in any window, even
@@ -73,8 +73,13 @@ pub fn Ledger.is_current(self, now: Moment) -> Bool {
   if @latest is some(latest) { now >= latest } else { true }
 }
 
+// Whether the call can come next: its times are in order, and the total has room for its cost.
+pub fn Ledger.can_record(self, call: Call) -> Bool {
+  @is_current(call.sent) and call.sent <= call.at and call.cost <= Int.max_value() - @spent
+}
+
 pub fn Ledger.record(edit self, call: Call) {
-  proved require @is_current(call.at) and call.cost <= Int.max_value() - @spent
+  proved require @can_record(call)
   claim @history == old @history + [call] and @horizon == old @horizon and @skew == old @skew
 
   // Old calls don't pile up: either half of the entries go, or the newer half is still needed.

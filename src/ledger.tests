@@ -3,12 +3,16 @@ const fixed = Window { length: 10s, kind: :fixed(0s) }
 
 fn second(n: Int) -> Moment { Moment.from_seconds(n) }
 
+fn instant_call(n: Int, cost: Cost, is_accepted: Bool) -> Call {
+  Call { sent: second(n), at: second(n), cost, is_accepted }
+}
+
 fn sample() -> Ledger {
   var ledger = Ledger.new(10s)
-  ledger.record(Call { at: second(4), cost: 1, is_accepted: true })
-  ledger.record(Call { at: second(8), cost: 2, is_accepted: true })
-  ledger.record(Call { at: second(9), cost: 50, is_accepted: false })
-  ledger.record(Call { at: second(12), cost: 4, is_accepted: true })
+  ledger.record(instant_call(4, 1, true))
+  ledger.record(instant_call(8, 2, true))
+  ledger.record(instant_call(9, 50, false))
+  ledger.record(instant_call(12, 4, true))
   ledger
 }
 
@@ -29,7 +33,7 @@ test "the load drains as the oldest calls expire" {
 test "a long run keeps only the recent calls" {
   var ledger = Ledger.new(10s)
   for n in 0..1000 {
-    ledger.record(Call { at: second(n), cost: 1, is_accepted: true })
+    ledger.record(instant_call(n, 1, true))
     expect ledger.entries.size <= 20
     expect ledger.load(sliding, second(n)) == min(n + 1, 10)
   }
@@ -39,20 +43,16 @@ test "with skew, a long run keeps only the recent calls, whether they're accepte
   is_accepted = each(true, false)
   var ledger = Ledger.new(10s, skew: 3s)
   for n in 0..1000 {
-    ledger.record(Call { at: second(n), cost: 1, is_accepted })
+    ledger.record(instant_call(n, 1, is_accepted))
     expect min(n + 1, 16) <= ledger.entries.size <= 32
   }
 }
 
 test "a burst is forgotten within a few calls, once it has expired" {
   var ledger = Ledger.new(10s)
-  for _ in 0..1000 {
-    ledger.record(Call { at: second(0), cost: 1, is_accepted: true })
-  }
+  for _ in 0..1000 { ledger.record(instant_call(0, 1, true)) }
 
-  for _ in 0..10 {
-    ledger.record(Call { at: second(10), cost: 1, is_accepted: true })
-  }
+  for _ in 0..10 { ledger.record(instant_call(10, 1, true)) }
 
   expect ledger.entries.size <= 20 and ledger.load(sliding, second(10)) == 10
 }
