@@ -229,6 +229,16 @@ test "a call is kept even if the length and the skew add up to more than a Durat
   expect learner.next_safe_call(last) is none
 }
 
+// The first call may have been judged at 0s and the third at 1.2s, a whole window later.
+test "a slow answer doesn't rule out the real limit" {
+  var learner = one_sliding(1s)
+  learner.see(:accepted, 0s, 400ms)
+  learner.see(:refused, 500ms, 600ms)
+  learner.see(:accepted, 1100ms, 1200ms)
+  expect learner.summary() == "1 per sliding 1s" and learner.restarts == 0
+  expect learner.next_call(after(1200ms)) == safe_at(2200ms)
+}
+
 test "a failure's message says what was wrong" {
   expect "{SetupError.no_lengths}" == "at least one window length is needed"
   expect "{SetupError.length_not_positive(-1s)}" == "a window can't be -1s long"

@@ -1,5 +1,6 @@
 // Lets the learner pace a caller of simulated services, and checks what the caller gets.
-import ratelearner { Kind, Learner, Options, Window }
+import random
+import ratelearner { Kind, Learner, Options, Plan, Window }
 
 const lengths = [1s, 10s, 1m]
 const start = Moment.from_seconds(1_800_000_017)
@@ -29,6 +30,11 @@ fn service(quota: Int, length: Duration, kind: Kind) -> Service {
 
 data Tally { accepted: Int = 0, refused: Int = 0, refused_safe_calls: Int = 0 }
 
+fn Tally.add(edit self, plan: Plan, is_accepted: Bool) {
+  if is_accepted { @accepted += 1 } else { @refused += 1 }
+  if not is_accepted and not plan.is_probe { @refused_safe_calls += 1 }
+}
+
 type Caller { learner: Learner, now: Moment = start }
 
 // Calls as fast as the learner allows. Each answer takes `latency` to come back.
@@ -41,8 +47,7 @@ fn Caller.run(edit self, edit service: Service, time: Duration, latency: Duratio
     is_accepted = service.call(plan.at, 1)
     @now = plan.at + latency
     @learner.report(@now, 1, if is_accepted { :accepted } else { :refused })
-    if is_accepted { tally.accepted += 1 } else { tally.refused += 1 }
-    if not is_accepted and not plan.is_probe { tally.refused_safe_calls += 1 }
+    tally.add(plan, is_accepted)
   }
 
   @now = max(@now, end)
@@ -108,6 +113,38 @@ test "a limit that isn't listed still gets most calls through" {
   var caller = Caller { learner: Learner.new(lengths) }
   tally = caller.run(edit hidden, 1h, latency: 7ms)
   expect tally.accepted >= 100 * 120 / 2 and tally.refused * 10 <= tally.accepted
+}
+
+// Calls for an hour as fast as the learner allows, and reports both times. Each call takes 10 to
+// 130 ms to arrive, and so does its answer. The service's clock is `ahead` of the caller's.
+fn Caller.run_slowly(edit self, edit service: Service, ahead: Duration, seed: u64) -> Tally {
+  end = @now + 1h
+  var tally = Tally {}, rng = random.new(seed)
+  loop {
+    plan = @learner.next_call(@now)
+    if plan.at >= end { return tally }
+    arrived = plan.at + rng.between(10_000, 130_000) * 1us
+    is_accepted = service.call(arrived + ahead, 1)
+    @now = arrived + rng.between(10_000, 130_000) * 1us
+    @learner.report(@now, 1, if is_accepted { :accepted } else { :refused }, sent: plan.at)
+    tally.add(plan, is_accepted)
+  }
+}
+
+test "when answers are slow, it keeps the real limit and uses most of it" {
+  (kind, clock_skew, ahead, percent_used) = each(
+    (Kind.sliding, 0s, 0s, 80),
+    (Kind.fixed(0s), 0s, 0s, 95),
+    (Kind.fixed(0s), 300ms, 200ms, 60),
+    (Kind.fixed(0s), 300ms, -200ms, 60),
+  )
+
+  var hidden = service(5, 1s, kind)
+  var caller = Caller { learner: Learner.new([1s, 10s, 1m, 1h], Options { clock_skew }) }
+  tally = caller.run_slowly(edit hidden, ahead, seed: each(1, 2, 3))
+  expect caller.learner.restarts == 0
+  expect tally.refused_safe_calls == 0 and tally.refused <= 40
+  expect tally.accepted * 100 >= percent_used * 5 * 3600
 }
 
 type Choice = Int where 0 <= it <= 2
