@@ -2,7 +2,26 @@
 // only here for its proofs, and the package's users can't import it.
 
 import ./ratelearner { Cost, Learner, Quota, Window }
-import ./src/ledger { Call, is_within_skew, load_of, worst_now, worst_view }
+import ./src/ledger {
+  Call, gives_result, is_timing, is_within_skew, load_of, worst_now, worst_view,
+}
+
+// Take a service whose limit is listed, and whose clock is within the skew of ours. Whenever it
+// judged each call, from its sending to its answer, that limit is never ruled out.
+pub proof fn real_limit_survives(
+  learner: Learner,
+  window: Window,
+  quota: Quota,
+  seen: [Call],
+  ahead: Duration,
+) {
+  require learner.considers(window)
+  require is_timing(learner.history(), seen, window, learner.clock_skew(), ahead)
+  require every index in 0..seen.size { gives_result(seen, index, window, quota) }
+
+  claim learner.could_be_real(window, quota)
+  claim learner.survivors().any(survivor => survivor.window == window and survivor.admits(quota))
+}
 
 // Take any limit that explains the retained calls, and a service with that limit whose clock is
 // within the skew of ours. It accepts a call that was planned as safe, even one that's made late.

@@ -1,7 +1,7 @@
 // Remembers recent calls, and says how much of a quota they use up in any window. Each entry has a
 // running total, so a question takes one binary search however many calls there were.
 
-part proofs/ledger, proofs/skew
+part proofs/ledger, proofs/skew, proofs/timing
 
 import ./window { Length, Skew, Window }
 
