@@ -1,20 +1,21 @@
 # Notes
 
 ## Open questions about the spec
-- **Should learning allow for delay and skew?** The spec says that a survivor explains the calls
-  "exactly", so they're judged by their reported times. When answers take a varying time, that rules
-  out the real limit again and again, and `clock_skew` can make it worse (see Limits in README.md).
-  The alternative is to report when each call was sent and answered, and to keep a candidate if any
-  time between those explains it. That changes `report`, and loosens the bounds.
+- **Should a probe keep clear of the ends of fixed windows?** A call within `clock_skew` of an end
+  can't raise that window's lower bound. If every probe falls there, the bound stays low and so does
+  the pace (see Delay and skew in README.md). Moving probes could cure that for a skew of less than
+  half the length, but for now their timing is unchanged.
 
 ## Rules that must always hold
-1. Every surviving candidate explains all the retained acceptances and refusals exactly, and none
-   is discarded while some quota would explain them.
+1. Every surviving candidate explains each retained acceptance and refusal, and none is discarded
+   while some quota would. Its bounds hold exactly the quotas that explain them all, which is what
+   "exactly" means in SPEC.md.
 2. A call that isn't marked as a probe is safe under every surviving candidate.
 3. I'm never told to call before a wait that the service asked for is over.
 4. An unrelated error teaches nothing about the quota.
-5. If the service's real limit is on my list, and I report every call as the service saw it, the
-   learner never rules that limit out, and only probes are ever refused.
+5. If my service's limit is listed, its clock is within my skew (by a steady amount, for a sliding
+   window), and I report when each call was sent and answered, that limit is never ruled out and
+   only probes are refused, however long the answers take.
 6. The learner starts over exactly when nothing fits, and doesn't forget my recent calls or the
    service's wait when it does.
 7. I'm never held back from a safe call (except for the clock skew that I asked for), or held back
@@ -24,6 +25,11 @@
 9. Each survivor is a window that I listed, and appears once.
 
 ## Other rules
+- The service judged each call at some moment from its sending to its answer, both included. For a
+  fixed window, that moment may be up to `clock_skew` sooner or later still.
+- A quota explains a result if some such timing, of that call and the earlier ones, gives that
+  result. Each result is judged by itself, so one timing needn't serve them all.
+- Pacing, waits and pauses go by the times of the answers.
 - The service's clock may jump about within `clock_skew`, as far as a fixed window is concerned.
 - If the caller's clock is set back, calls are held until it catches up, however long that takes.
 - The total cost has to fit in an Int over a learner's whole life. Beyond that, reports fail and
@@ -37,7 +43,7 @@
 - It's the refusals that are spaced out, not the probes, which follow one another until one is
   refused.
 - A call costs at least 1. A quota may be 0, which explains a service that refuses everything.
-- A call stops counting in a sliding window exactly one length after it was made.
+- A call stops counting in a sliding window exactly one length after it was judged.
 - A report with no sending time is of a call that was sent at the time of its answer.
 - An acceptance or a refusal fails as `out_of_order` if it was sent after its own answer, or before
   the answer of the last acceptance or refusal. An unrelated error's sending time is ignored.
@@ -47,5 +53,6 @@
   One that's zero or negative is no wait, and a short one doesn't cancel a longer one.
 - An unrelated error may be reported out of order. A probe that meets one is still due.
 - A refusal that comes during a pause starts the pause again, but doesn't double it.
-- If a call is a probe only because of the skew, its acceptance doesn't reset the pause.
+- An acceptance resets the pause only if it makes the learner start over, or raises some survivor's
+  lower bound. That includes raising it past the upper one, which rules the survivor out.
 - A call that costs more than every upper bound isn't rejected. It's planned as a probe.

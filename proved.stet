@@ -21,6 +21,15 @@ pub proof fn real_limit_survives(
 
   claim learner.could_be_real(window, quota)
   claim learner.survivors().any(survivor => survivor.window == window and survivor.admits(quota))
+
+  spec calls = learner.history()
+  spec skew = learner.clock_skew()
+  prove every index, call in calls {
+    call.is_accepted
+      == (ledger.kindest_load_of(calls[..index], call, window, skew) + call.cost <= quota)
+  } by {
+    ledger.kindest_load_is_enough(calls, seen, index, window, quota, skew, ahead)
+  }
 }
 
 // Take any limit that explains the retained calls, and a service with that limit whose clock is

@@ -25,12 +25,12 @@ pub data Options {
   // fixed candidate for each offset. With 0s, they begin on the minute, the hour and so on.
   fixed_offsets: List<Duration> = [0s],
 
-  // How far the service's clock may be from ours, either way. Calls are paced as if a fixed window
-  // might end that much sooner or later. What's learned still goes by the times as reported.
+  // How far the service's clock may be from ours, either way. Both learning and pacing allow for a
+  // fixed window that ends that much sooner or later.
   clock_skew: Duration = 0s,
 
   // After a refusal, probes stop for a while. The pause doubles with each further refusal, and goes
-  // back to the shortest when the learner starts over, or a call beyond a lower bound is accepted.
+  // back to the shortest when the learner starts over, or an acceptance raises a lower bound.
   shortest_pause: Duration = 1s,
   longest_pause: Duration = 10m,
 }
@@ -172,7 +172,8 @@ pub fn Learner.survivors(self) -> List<Candidate> {
 
 // Tells the learner how a call went. `at` is when the answer arrived, and `wait` is how long from
 // then the service asked to be left alone, as in a Retry-After header. `sent` is when the call was
-// sent, which is otherwise taken to be `at`.
+// sent, which is otherwise taken to be `at`. Give it if you can, since the service may have judged
+// the call at any moment in between, and a slow answer could otherwise rule out the real limit.
 //
 // Acceptances and refusals have to be reported in order of time, and can't overlap, since each is
 // judged by the calls before it. A report that fails teaches nothing, but its wait is still
@@ -206,6 +207,13 @@ pub fn Learner.report(
     @restarts == old @restarts + 1 and @first_retained() == (old self).history().size
   }
 
+  // So it never does while the service's real limit is listed.
+  claim every window: Window {
+    every quota: Quota {
+      if @could_be_real(window, quota) { @restarts == old @restarts }
+    }
+  }
+
   claim every window: Window { @considers(window) == (old self).considers(window) }
   claim @clock_skew() == (old self).clock_skew()
 
@@ -214,12 +222,13 @@ pub fn Learner.report(
   claim @probing.shortest_pause == old @probing.shortest_pause
     and @probing.longest_pause == old @probing.longest_pause
 
-  // The pause is reset by starting over, or by the acceptance of a call that wasn't safe. Otherwise
-  // it's doubled by a refusal that comes once it's over.
+  // The pause is reset by starting over, or by an acceptance that raises a survivor's lower bound.
+  // Otherwise it's doubled by a refusal that comes once it's over.
   claim if succeeds and teaches {
     pause = old @probing.pause
     is_over = old @probing.last_refusal is some(last) and at >= last + pause
-    if @restarts > old @restarts or (outcome is :accepted and not (old self).is_safe(at, cost)) {
+    if @restarts > old @restarts
+        or (outcome is :accepted and (old self).is_outgrown_by(@history())) {
       @probing.pause == @probing.shortest_pause
     } else if outcome is :refused and is_over {
       @probing.pause == min(pause * 2, @probing.longest_pause)
@@ -244,7 +253,7 @@ pub fn Learner.report(
   if at < call.sent { fail :out_of_order(call.sent) }
   if cost > Int.max_value() - @evidence.ledger.spent { fail :total_cost_too_large }
 
-  is_lucky = call.is_accepted and @evidence.is_risky(at, cost)
+  is_lucky = call.is_accepted and @evidence.would_raise_bound(at, cost)
   starts_over = @evidence.add(call)
   if starts_over { @restarts += 1 }
   if not call.is_accepted { @probing.note_refusal(at) }
@@ -338,22 +347,32 @@ internal spec fn Learner.clock_skew(self) -> Duration { @evidence.ledger.skew }
 // The index of the call at which the learner last started over, or else 0.
 spec fn Learner.first_retained(self) -> Int { @evidence.first_retained.index }
 
-// Whether a service with this limit would have accepted and refused just the retained calls that
-// the real one did.
+// Whether a service with this limit could have given each retained call its result, with some
+// timing of that call and the earlier ones.
 pub spec fn Learner.is_explained_by(self, window: Window, quota: Int) -> Bool {
-  explains(window, quota, @history(), @first_retained())
+  explains(window, quota, @history(), @first_retained(), @clock_skew())
 }
 
 // Whether some limit would explain a longer history, without starting over.
 spec fn Learner.can_explain(self, calls: [Call]) -> Bool {
   any candidate in @evidence.candidates {
-    any quota: Quota { explains(candidate.window, quota, calls, @first_retained()) }
+    any quota: Quota {
+      explains(candidate.window, quota, calls, @first_retained(), @clock_skew())
+    }
+  }
+}
+
+// Whether some survivor's lower bound no longer explains a longer history.
+spec fn Learner.is_outgrown_by(self, calls: [Call]) -> Bool {
+  any candidate in @evidence.candidates {
+    candidate.fits()
+      and not explains(candidate.window, candidate.lower, calls, @first_retained(), @clock_skew())
   }
 }
 
 // Whether this limit is among the candidates, and explains every call that was ever reported.
 pub spec fn Learner.could_be_real(self, window: Window, quota: Int) -> Bool {
-  @considers(window) and explains(window, quota, @history(), 0)
+  @considers(window) and explains(window, quota, @history(), 0, @clock_skew())
 }
 
 // Whether the window is one of the candidates, surviving or not.

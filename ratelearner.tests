@@ -213,10 +213,11 @@ test "skew keeps calls clear of the end of a fixed window" {
   expect learner.next_safe_call(after(called)) == after(next)
 }
 
-// The service may count the call at 9s in the window from 10s to 20s, which may last until 21s.
+// The first two calls show that a fixed window has room for two. The service may count the one at
+// 9s in the window from 10s to 20s, which may last until 21s.
 test "a call isn't forgotten while skew could keep it in a window" {
   var learner = Learner.new([10s], Options { clock_skew: 1s })
-  for elapsed in [2s, 9s, 20s] { learner.report(after(elapsed), 1, :accepted) }
+  for elapsed in [2s, 3s, 9s, 20s] { learner.report(after(elapsed), 1, :accepted) }
   expect learner.next_safe_call(after(20s)) == after(21s)
 }
 
@@ -237,6 +238,61 @@ test "a slow answer doesn't rule out the real limit" {
   learner.see(:accepted, 1100ms, 1200ms)
   expect learner.summary() == "1 per sliding 1s" and learner.restarts == 0
   expect learner.next_call(after(1200ms)) == safe_at(2200ms)
+}
+
+test "a refusal that's answered in the next window may have come in this one" {
+  var learner = Learner.new([1s])
+  learner.see(:accepted, 100ms, 200ms)
+  learner.see(:refused, 900ms, 1250ms)
+  expect learner.summary() == "1 per sliding 1s, 1 per fixed 1s" and learner.restarts == 0
+  expect learner.next_call(after(1250ms)) == safe_at(1250ms)
+}
+
+test "an acceptance raises a lower bound only by the calls that must still have counted" {
+  (answered, lower) = each((1s, 1), (999ms, 2))
+  var learner = one_sliding(1s)
+  learner.see(:accepted, 0s, 100ms)
+  learner.see(:accepted, 900ms, answered)
+  expect learner.summary() == "at least {lower} per sliding 1s"
+}
+
+test "a refusal's upper bound allows for every call that may still have counted" {
+  (sent, quota, restarts) = each((1099ms, 1, 0), (1100ms, 0, 1))
+  var learner = one_sliding(1s)
+  learner.see(:accepted, 0s, 100ms)
+  learner.see(:refused, sent, 1500ms)
+  expect learner.summary() == "{quota} per sliding 1s" and learner.restarts == restarts
+}
+
+// A call was accepted at 30s, one refused at 31s, and another accepted at `last`.
+fn after_a_skewed_minute(last: Duration) -> Learner {
+  var learner = Learner.new([1m], Options { clock_skew: 1s })
+  learner.report(after(30s), 1, :accepted)
+  learner.report(after(31s), 1, :refused)
+  learner.report(after(last), 1, :accepted)
+  learner
+}
+
+test "skew can explain an acceptance just before a fixed window ends" {
+  learner = after_a_skewed_minute(59s)
+  expect learner.summary() == "1 per fixed 60s" and learner.restarts == 0
+  expect learner.next_safe_call(after(59s)) == after(121s)
+}
+
+test "skew can't explain one that's any earlier" {
+  learner = after_a_skewed_minute(58s + 999ms)
+  expect learner.summary() == "at least 2 per sliding 60s, at least 2 per fixed 60s"
+  expect learner.restarts == 1
+}
+
+test "an acceptance that raises no bound doesn't reset the pause" {
+  var learner = one_sliding(10s)
+  learner.see(:accepted, 0s, 1s)
+  for elapsed in [2s, 3s, 5s] { learner.report(after(elapsed), 1, :refused) }
+  learner.see(:accepted, 10500ms, 10600ms)
+  learner.report(after(11s), 1, :refused)
+  expect learner.probing.pause == 8s and learner.restarts == 0
+  expect learner.next_call(after(11s)) == safe_at(20600ms)
 }
 
 test "a failure's message says what was wrong" {

@@ -32,7 +32,7 @@ pub fn Candidate.fits(self) -> Bool {
 }
 
 // Returns the candidate without the quotas that would have given the call another result. `load`
-// is how much of the quota was in use when the call was made.
+// is how much of the quota is taken to have been in use when the call was judged.
 internal fn Candidate.narrowed(self, call: Call, load: Int) -> Candidate {
   proved require 0 <= load <= Int.max_value() - call.cost
   claim result.window == @window

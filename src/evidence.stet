@@ -3,15 +3,16 @@
 part proofs/evidence
 
 import ./candidate { Candidate, Quota }
-import ./ledger { Call, Cost, Ledger, load_of, worst_load_of }
+import ./ledger { Call, Cost, Ledger, kindest_load_of, least_load_of, load_of, worst_load_of }
 import ./window { Skew, Window }
 
-// Whether a service with this limit would have given each call the result that it got, from the one
-// at `first` on. The calls before that one use up quota too, but their results aren't judged.
-pub spec fn explains(window: Window, quota: Int, calls: [Call], first: Int) -> Bool {
+// Whether a service with this limit could have given each call the result that it got, from the one
+// at `first` on. The calls before that one use up quota too, but their results aren't judged. Each
+// result is judged by itself, with whatever timing of the calls suits it best.
+pub spec fn explains(window: Window, quota: Int, calls: [Call], first: Int, skew: Skew) -> Bool {
   every i, call in calls {
     if i >= first {
-      call.is_accepted == (load_of(calls[..i], window, call.at) + call.cost <= quota)
+      call.is_accepted == (kindest_load_of(calls[..i], call, window, skew) + call.cost <= quota)
     }
   }
 }
@@ -35,12 +36,12 @@ pub type Evidence {
 
   // The bounds hold just those quotas that explain the retained calls.
   claim every candidate in @candidates {
-    is_exact(candidate, @ledger.history, @first_retained.index)
+    is_exact(candidate, @ledger.history, @first_retained.index, @ledger.skew)
   }
 
-pub spec fn is_exact(candidate: Candidate, calls: [Call], first: Int) -> Bool {
+pub spec fn is_exact(candidate: Candidate, calls: [Call], first: Int, skew: Skew) -> Bool {
   every quota: Quota {
-    candidate.admits(quota) == explains(candidate.window, quota, calls, first)
+    candidate.admits(quota) == explains(candidate.window, quota, calls, first, skew)
   }
 }
 
@@ -68,7 +69,13 @@ pub fn Evidence.add(edit self, call: Call) -> Bool {
     == if result { old @ledger.history.size } else { old @first_retained.index }
   claim result == every candidate in old @candidates {
     every quota: Quota {
-      not explains(candidate.window, quota, @ledger.history, old @first_retained.index)
+      not explains(
+        candidate.window,
+        quota,
+        @ledger.history,
+        old @first_retained.index,
+        @ledger.skew,
+      )
     }
   }
 
@@ -89,7 +96,13 @@ pub fn Evidence.add(edit self, call: Call) -> Bool {
 fn narrow(candidate: Candidate, ledger: Ledger, call: Call) -> Candidate {
   proved require ledger.can_record(call) and candidate.window.length <= ledger.horizon
 
-  candidate.narrowed(call, ledger.load(candidate.window, call.at))
+  load = if call.is_accepted {
+    ledger.least_load(candidate.window, call.at)
+  } else {
+    ledger.worst_load(candidate.window, call.sent)
+  }
+
+  candidate.narrowed(call, load)
 }
 
 // Whether every limit that still fits would accept this call.
@@ -113,14 +126,19 @@ pub spec fn Evidence.is_safe_despite_skew(self, now: Moment, cost: Cost) -> Bool
   }
 }
 
-// Whether some limit that still fits would refuse this call, going by the times as reported.
-pub fn Evidence.is_risky(self, now: Moment, cost: Cost) -> Bool {
+// Whether an acceptance that's answered at `now` would raise the lower bound of a limit that still
+// fits, even if that takes it past the upper one.
+pub fn Evidence.would_raise_bound(self, now: Moment, cost: Cost) -> Bool {
   proved require @ledger.is_current(now)
-  claim result == not @is_safe(now, cost)
+  claim result == any candidate in @candidates {
+    candidate.fits()
+      and least_load_of(@ledger.history, candidate.window, now, @ledger.skew) + cost
+        > candidate.lower
+  }
 
-  @candidates.any(
-    candidate => candidate.fits() and @ledger.load(candidate.window, now) > candidate.lower - cost
-  )
+  @candidates.any(candidate => {
+    candidate.fits() and @ledger.least_load(candidate.window, now) > candidate.lower - cost
+  })
 }
 
 // Returns the first time from `start` on at which a call is safe, or none if it never will be.

@@ -31,9 +31,27 @@ pub spec fn worst_load_of(calls: [Call], window: Window, now: Moment, skew: Skew
   calls.sum(call => if window.may_count(call.at, now, skew) { call.charge() } else { 0 })
 }
 
+// The least that they could be using, whenever they and a call that's answered at `now` were
+// judged.
+pub spec fn least_load_of(calls: [Call], window: Window, now: Moment, skew: Skew) -> Int {
+  claim result >= 0
+
+  calls.sum(call => if window.must_count(call.sent, now, skew) { call.charge() } else { 0 })
+}
+
+// The load that best explains a call's result, of all that the earlier calls may have put on the
+// quota: the least for an acceptance, and the most for a refusal.
+pub spec fn kindest_load_of(earlier: [Call], call: Call, window: Window, skew: Skew) -> Int {
+  if call.is_accepted {
+    least_load_of(earlier, window, call.at, skew)
+  } else {
+    worst_load_of(earlier, window, call.sent, skew)
+  }
+}
+
 type Total = Int where it >= 0
 
-data Entry { at: Moment, spent_before: Total }
+data Entry { sent: Moment, at: Moment, spent_before: Total }
 
 pub type Ledger {
   // The length of the longest window that will be asked about.
@@ -87,7 +105,7 @@ pub fn Ledger.record(edit self, call: Call) {
     call.at.micros() - entry.at.micros() < @horizon.micros() + 2 * @skew.micros()
   }
 
-  @entries.push(Entry { at: call.at, spent_before: @spent })
+  @entries.push(Entry { sent: call.sent, at: call.at, spent_before: @spent })
   @spent += call.charge()
   @latest = call.at
   @history = proof_only(@history + [call])
@@ -101,13 +119,30 @@ pub fn Ledger.record(edit self, call: Call) {
   if age.micros() >= @horizon.micros() + 2 * @skew.micros() { @entries.remove_range(0, middle + 1) }
 }
 
-// Returns how much of the quota is in use at `now`.
-pub fn Ledger.load(self, window: Window, now: Moment) -> Total {
+// Returns how much of the quota must have been in use for a call that's answered at `now`.
+pub fn Ledger.least_load(self, window: Window, now: Moment) -> Total {
   proved require @is_current(now) and window.length <= @horizon
-  claim result == load_of(@history, window, now) and result <= @spent
+  claim result == least_load_of(@history, window, now, @skew) and result <= @spent
 
-  first = @entries.partition_point(entry => window.expiry(entry.at) <= now.micros())
-  proof load_at_cut(self, window, now, 0s, first)
+  leeway = window.leeway(@skew)
+  judged = (now + leeway).micros()
+  first = @entries.partition_point(entry => window.expiry(entry.sent - leeway) <= judged)
+  proof least_load_at_cut(self, window, now, first)
+  @spent_from(first)
+}
+
+// Returns how much of the quota may be in use for a call that's sent at `now`.
+pub fn Ledger.worst_load(self, window: Window, now: Moment) -> Total {
+  proved require @is_current(now) and window.length <= @horizon
+  claim result == worst_load_of(@history, window, now, @skew) and result <= @spent
+
+  first = @entries.partition_point(entry => window.latest_expiry(entry.at, @skew) <= now.micros())
+  proof load_at_cut(self, window, now, first)
+  @spent_from(first)
+}
+
+// Returns the cost of the accepted calls from the entry at `first` on.
+fn Ledger.spent_from(self, first: Int) -> Int {
   if @entries.get(first) is some(entry) { @spent - entry.spent_before } else { 0 }
 }
 
@@ -131,7 +166,7 @@ pub fn Ledger.drains_to(self, window: Window, target: Total, start: Moment) -> I
         == (excess == 0 or not window.may_count(@entries[excess - 1].at, now, @skew))
     }
   } by {
-    if now >= start { load_at_cut(self, window, now, @skew, excess) }
+    if now >= start { load_at_cut(self, window, now, excess) }
   }
 
   if excess == 0 { return start.micros() }

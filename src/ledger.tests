@@ -7,6 +7,12 @@ fn instant_call(n: Int, cost: Cost, is_accepted: Bool) -> Call {
   Call { sent: second(n), at: second(n), cost, is_accepted }
 }
 
+// With instant calls and no skew, there's just one load that's possible.
+fn Ledger.load(self, window: Window, now: Moment) -> Int {
+  expect @least_load(window, now) == @worst_load(window, now)
+  @least_load(window, now)
+}
+
 fn sample() -> Ledger {
   var ledger = Ledger.new(10s)
   ledger.record(instant_call(4, 1, true))
@@ -20,6 +26,16 @@ test "the load is the cost of the accepted calls that are still in the window" {
   ledger = sample()
   expect [12, 14, 18, 21, 22].map(n => ledger.load(sliding, second(n))) == [7, 6, 4, 4, 0]
   expect [12, 19, 20].map(n => ledger.load(fixed, second(n))) == [4, 4, 0]
+}
+
+test "a call must count for a while from its sending, and may count from its answer" {
+  var ledger = Ledger.new(10s, skew: 1s)
+  ledger.record(Call { sent: second(0), at: second(1), cost: 1, is_accepted: true })
+  ledger.record(Call { sent: second(1), at: second(4), cost: 2, is_accepted: true })
+  expect [9, 10, 11].map(n => ledger.least_load(sliding, second(n))) == [3, 2, 0]
+  expect [10, 11, 13, 14].map(n => ledger.worst_load(sliding, second(n))) == [3, 2, 2, 0]
+  expect [8, 9].map(n => ledger.least_load(fixed, second(n))) == [2, 0]
+  expect [10, 11].map(n => ledger.worst_load(fixed, second(n))) == [3, 0]
 }
 
 test "the load drains as the oldest calls expire" {

@@ -41,6 +41,17 @@ internal spec fn Window.may_count(self, earlier: Moment, now: Moment, skew: Skew
       <= number_at(now.micros() + skew.micros(), @length, offset)
 }
 
+// Whether a call that was sent at `sent` has to count against one that's answered at `now`. It does
+// if it would with the two as far apart as they can have been.
+internal spec fn Window.must_count(self, sent: Moment, now: Moment, skew: Skew) -> Bool {
+  @counts(sent - @leeway(skew), now + @leeway(skew))
+}
+
+// How much sooner or later the skew can make a call fall in this window.
+internal fn Window.leeway(self, skew: Skew) -> Skew {
+  if @kind is :sliding { 0s } else { skew }
+}
+
 // Numbers the fixed windows in order, and returns the one that a time falls in.
 internal spec fn number_at(micros: Int, length: Length, offset: Duration) -> Int {
   (micros - offset.micros()).floor_div(length.micros())

@@ -11,12 +11,15 @@ const longest_pause = 9
 const unlimited = 100
 
 data Guess { length: Int, offset: Int? }
-data Seen { at: Int, cost: Int, is_accepted: Bool }
+data Seen { sent: Int, at: Int, cost: Int, is_accepted: Bool }
 data Survivor { guess: Guess, quotas: List<Int> }
 
 type Model {
   skew: Int,
   calls: List<Seen> = [],
+
+  // For each call and each guess, the quotas that explain that call's result.
+  explanations: List<List<Set<Int>>> = [],
   first_retained: Int = 0,
   restarts: Int = 0,
   wait_ends: List<Int> = [],
@@ -40,47 +43,80 @@ fn Guess.start(self, now: Int) -> Int {
 }
 
 // With skew, the service may think that it's earlier than `now`, and that each call came later.
-fn Guess.used(self, calls: [Seen], now: Int, skew: Int = 0) -> Int {
+fn Guess.used(self, calls: [Seen], now: Int, skew: Int) -> Int {
   start = if @offset is none { @start(now) } else { @start(now - skew) - skew }
   calls.sum(call => if call.is_accepted and call.at >= start { call.cost } else { 0 })
 }
 
-fn Model.survivors(self) -> List<Survivor> {
-  guesses().filter_map(guess => {
-    var quotas = List.filled_by(unlimited + 1, quota => quota)
-    for i in @first_retained..@calls.size {
-      call = @calls[i]
-      needed = guess.used(@calls[..i], call.at) + call.cost
-      quotas.retain(quota => (needed <= quota) == call.is_accepted)
+// Returns each second at which the service may have judged the call.
+fn Guess.moments(self, call: Seen, skew: Int) -> List<Int> {
+  spread = if @offset is none { 0 } else { skew }
+  List.filled_by(call.at - call.sent + 2 * spread + 1, n => call.sent - spread + n)
+}
+
+// Returns the quotas that give the call its result, with some timing of it and the earlier ones.
+fn Guess.explanations(self, earlier: [Seen], call: Seen, skew: Int) -> Set<Int> {
+  var needs = Set<Int>()
+  for now in @moments(call, skew) {
+    start = @start(now)
+    var least = call.cost, most = call.cost
+    for other in earlier.filter(each_one => each_one.is_accepted) {
+      counts = @moments(other, skew).map(at => start <= at < start + @length)
+      if not counts.has(false) { least += other.cost }
+      if counts.has(true) { most += other.cost }
     }
 
-    if quotas.is_empty() { none } else { Survivor { guess, quotas } }
-  })
+    needs.extend([least, most])
+  }
+
+  Set.of(all_quotas().filter(quota => needs.any(needed => (needed <= quota) == call.is_accepted)))
+}
+
+fn all_quotas() -> List<Int> { List.filled_by(unlimited + 1, quota => quota) }
+
+fn Model.survivors(self) -> List<Survivor> {
+  var survivors = List<Survivor>()
+  for i, guess in guesses() {
+    var quotas = all_quotas()
+    for by_guess in @explanations[@first_retained..] {
+      quotas.retain(quota => by_guess[i].has(quota))
+    }
+
+    if not quotas.is_empty() { survivors.push(Survivor { guess, quotas }) }
+  }
+
+  survivors
 }
 
 // Returns what each limit that still fits would do with a call.
-fn Model.verdicts(self, survivors: [Survivor], at: Int, cost: Int, skew: Int) -> List<Bool> {
+fn Model.verdicts(self, survivors: [Survivor], at: Int, cost: Int) -> List<Bool> {
   survivors.flat_map(survivor => {
-    needed = survivor.guess.used(@calls, at, skew) + cost
+    needed = survivor.guess.used(@calls, at, @skew) + cost
     survivor.quotas.map(quota => needed <= quota)
   })
 }
 
 fn Model.last_refusal(self) -> Int? { @calls.last_where(call => not call.is_accepted)?.at }
 
-// Returns false if the report came too late to be taken.
-fn Model.report(edit self, at: Int, cost: Int, outcome: Outcome, wait: Int) -> Bool {
+// Returns false if the report's times are out of order.
+fn Model.report(edit self, sent: Int, at: Int, cost: Int, outcome: Outcome, wait: Int) -> Bool {
   if wait > 0 { @wait_ends.push(at + wait) }
-  if outcome is not :unrelated_error and @calls.any(call => call.at > at) { return false }
-  match outcome {
-    :unrelated_error => return true
-    :accepted => if @verdicts(@survivors(), at, cost, 0).has(false) { @pause = shortest_pause }
-    :refused => if @last_refusal() is some(last) and at - last >= @pause {
-      @pause = min(2 * @pause, longest_pause)
-    }
+  if outcome is :unrelated_error { return true }
+  if sent > at or @calls.any(call => call.at > sent) { return false }
+
+  call = Seen { sent, at, cost, is_accepted: outcome is :accepted }
+  if call.is_accepted {
+    raises_bound = @survivors().any(survivor => {
+      not survivor.guess.explanations(@calls, call, @skew).has(survivor.quotas[0])
+    })
+
+    if raises_bound { @pause = shortest_pause }
+  } else if @last_refusal() is some(last) and at - last >= @pause {
+    @pause = min(2 * @pause, longest_pause)
   }
 
-  @calls.push(Seen { at, cost, is_accepted: outcome is :accepted })
+  @explanations.push(guesses().map(guess => guess.explanations(@calls, call, @skew)))
+  @calls.push(call)
   if @survivors().is_empty() {
     @first_retained = @calls.size - 1
     @restarts += 1
@@ -108,12 +144,12 @@ fn Model.check_plan(self, learner: Learner, now: Int, cost: Int) {
 
   // By the last of these, any pause is over and every call has left its window.
   seconds = List.filled_by(longest_pause + 2 * @skew + 1, n => start + n)
-  safe = seconds.filter(at => not @verdicts(survivors, at, cost, @skew).has(false))
+  safe = seconds.filter(at => not @verdicts(survivors, at, cost).has(false))
   expect learner.next_safe_call(Moment.from_seconds(now), cost)?.seconds() == safe.first()
 
   sensible = seconds.filter(at => {
     last = @last_refusal() else return true
-    has_chance = @verdicts(survivors, at, cost, @skew).has(true)
+    has_chance = @verdicts(survivors, at, cost).has(true)
     safe.has(at) or at - last >= if has_chance { @pause } else { min(4 * @pause, longest_pause) }
   })
 
@@ -123,7 +159,16 @@ fn Model.check_plan(self, learner: Learner, now: Int, cost: Int) {
 
 type Small = Int where 0 <= it <= 3
 type Cost = Int where 1 <= it <= 3
-data Step { delay: Small, cost: Cost, outcome: Outcome, wait: Small?, next_cost: Cost }
+
+data Step {
+  delay: Small,
+  took: Small?,
+  cost: Cost,
+  outcome: Outcome,
+  wait: Small?,
+  next_cost: Cost,
+}
+
 type Steps = List<Step> where it.size <= 30
 
 // A learner and a model that are told the same things.
@@ -140,12 +185,14 @@ fn Pair.new(skew: Int) -> Pair {
   Pair { learner, model: Model { skew } }
 }
 
-fn Pair.report(edit self, at: Int, cost: Int, outcome: Outcome, wait: Int) {
+// If it isn't known how long the call `took`, no sending time is reported.
+fn Pair.report(edit self, at: Int, cost: Int, outcome: Outcome, wait: Int, took: Int? = none) {
   moment = Moment.from_seconds(at)
-  if @model.report(at, cost, outcome, wait) {
-    @learner.report(moment, cost, outcome, wait * 1s)
+  sent = took.map(seconds => moment - seconds * 1s)
+  if @model.report(at - (took else 0), at, cost, outcome, wait) {
+    @learner.report(moment, cost, outcome, wait * 1s, sent)
   } else {
-    expect @learner.report(moment, cost, outcome, wait * 1s) fails :out_of_order(_)
+    expect @learner.report(moment, cost, outcome, wait * 1s, sent) fails :out_of_order(_)
   }
 
   @model.check_survivors(@learner)
@@ -156,14 +203,23 @@ test "the learner agrees with the model, whatever is reported" (steps: Steps, sk
   // It begins before 1970, so that times of both signs are tried.
   var pair = Pair.new(skew), now = -12
   for step in steps {
-    now += step.delay
-    pair.report(now, step.cost, step.outcome, step.wait else 0)
+    now += step.delay + (step.took else 0)
+    pair.report(now, step.cost, step.outcome, step.wait else 0, step.took)
     pair.model.check_plan(pair.learner, now, step.next_cost)
   }
 }
 
 type Jump = Int where -4 <= it <= 12
-data WildStep { jump: Jump, cost: Cost, outcome: Outcome, wait: Jump, asked_after: Jump }
+
+data WildStep {
+  jump: Jump,
+  took: Jump?,
+  cost: Cost,
+  outcome: Outcome,
+  wait: Jump,
+  asked_after: Jump,
+}
+
 type WildSteps = List<WildStep> where it.size <= 30
 
 test "it agrees when the clock is set back, or the caller goes quiet" (
@@ -173,7 +229,7 @@ test "it agrees when the clock is set back, or the caller goes quiet" (
   var pair = Pair.new(skew), now = -12
   for step in steps {
     now += step.jump
-    pair.report(now, step.cost, step.outcome, step.wait)
+    pair.report(now, step.cost, step.outcome, step.wait, step.took)
     pair.model.check_plan(pair.learner, now + step.asked_after, step.cost)
   }
 }

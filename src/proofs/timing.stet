@@ -26,3 +26,35 @@ pub spec fn gives_result(seen: [Call], index: Int, window: Window, quota: Int) -
   call = seen.get(index) else return false
   call.is_accepted == (load_of(seen[..index], window, call.at) + call.cost <= quota)
 }
+
+// If any timing gives a call its result, then so does the kindest load.
+pub proof fn kindest_load_is_enough(
+  calls: [Call],
+  seen: [Call],
+  index: Int,
+  window: Window,
+  quota: Int,
+  skew: Skew,
+  ahead: Duration,
+) {
+  require is_in_order(calls) and is_timing(calls, seen, window, skew, ahead)
+  require gives_result(seen, index, window, quota)
+
+  spec call = calls[index]
+
+  claim call.is_accepted
+    == (kindest_load_of(calls[..index], call, window, skew) + call.cost <= quota)
+
+  now = seen[index].at
+  prove every i in 0..index {
+    if window.must_count(calls[i].sent, call.at, skew) { window.counts(seen[i].at, now) }
+  }
+
+  prove every i in 0..index {
+    if window.counts(seen[i].at, now) { window.may_count(calls[i].at, call.sent, skew) }
+  }
+
+  prove least_load_of(calls[..index], window, call.at, skew) <= load_of(seen[..index], window, now)
+  prove load_of(seen[..index], window, now)
+    <= worst_load_of(calls[..index], window, call.sent, skew)
+}
