@@ -32,8 +32,67 @@ pub proof fn real_limit_survives(
   }
 }
 
+// A limit that explains the retained calls gives each one its result, with some timing of that call
+// and the earlier ones. So no survivor's bounds hold a quota that they shouldn't.
+pub proof fn explained_result_has_timing(
+  learner: Learner,
+  window: Window,
+  quota: Quota,
+  index: Int,
+) {
+  spec calls = learner.history()
+  spec skew = learner.clock_skew()
+
+  require learner.is_explained_by(window, quota) and learner.first_retained() <= index < calls.size
+
+  spec seen = ledger.kindest_timing(calls[..index], calls[index], window, skew)
+
+  claim is_timing(calls[..index + 1], seen, window, skew, 0s)
+  claim gives_result(seen, index, window, quota)
+
+  ledger.kindest_load_can_happen(calls, index, window, skew)
+}
+
+// A limit explains the retained calls if each has some timing that gives its result, even if they
+// all need different ones. So no quota is dropped that shouldn't be.
+pub proof fn any_timings_explain(
+  learner: Learner,
+  window: Window,
+  quota: Quota,
+  timings: [List<Call>],
+  aheads: [Duration],
+) {
+  spec calls = learner.history()
+  spec skew = learner.clock_skew()
+
+  require timings.size == calls.size and aheads.size == calls.size
+  require every index in learner.first_retained()..calls.size {
+    is_timing(calls[..index + 1], timings[index], window, skew, aheads[index])
+      and gives_result(timings[index], index, window, quota)
+  }
+
+  claim learner.is_explained_by(window, quota)
+
+  prove every index in learner.first_retained()..calls.size {
+    call = calls[index]
+    call.is_accepted
+      == (ledger.kindest_load_of(calls[..index], call, window, skew) + call.cost <= quota)
+  } by {
+    ledger.kindest_load_is_enough(
+      calls[..index + 1],
+      timings[index],
+      index,
+      window,
+      quota,
+      skew,
+      aheads[index],
+    )
+  }
+}
+
 // Take any limit that explains the retained calls, and a service with that limit whose clock is
-// within the skew of ours. It accepts a call that was planned as safe, even one that's made late.
+// within the skew of ours. It accepts a call that was planned as safe, however late that's judged,
+// and whenever it judged the earlier ones, from their sending to their answers.
 pub proof fn safe_call_is_accepted(
   learner: Learner,
   now: Moment,
@@ -53,14 +112,16 @@ pub proof fn safe_call_is_accepted(
   claim if not plan.is_probe and made_at >= plan.at { is_accepted }
   claim if learner.next_safe_call(now, cost) is some(first) and made_at >= first { is_accepted }
 
-  ledger.worst_load_is_enough(
-    learner.history(),
-    made_at,
-    seen,
-    seen_at,
-    window,
-    learner.clock_skew(),
-  )
+  if learner.may_call(made_at) {
+    ledger.worst_load_is_enough(
+      learner.history(),
+      made_at,
+      seen,
+      seen_at,
+      window,
+      learner.clock_skew(),
+    )
+  }
 }
 
 // At any time that the learner passes over, some service could refuse the call: one that has a

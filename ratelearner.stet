@@ -345,7 +345,7 @@ internal spec fn Learner.history(self) -> [Call] { @evidence.ledger.history }
 internal spec fn Learner.clock_skew(self) -> Duration { @evidence.ledger.skew }
 
 // The index of the call at which the learner last started over, or else 0.
-spec fn Learner.first_retained(self) -> Int { @evidence.first_retained.index }
+internal spec fn Learner.first_retained(self) -> Int { @evidence.first_retained.index }
 
 // Whether a service with this limit could have given each retained call its result, with some
 // timing of that call and the earlier ones.

@@ -3,8 +3,7 @@
 
 part of ledger
 
-// Whether a service's clock could show `seen` for these calls, and `seen_now` for `now`. With a
-// fixed window, it may be off by a different amount each time. With a sliding one, it may not.
+// Whether `seen` is a timing of these calls, by a service's clock that shows `seen_now` for `now`.
 pub spec fn is_within_skew(
   calls: [Call],
   now: Moment,
@@ -13,11 +12,7 @@ pub spec fn is_within_skew(
   window: Window,
   skew: Skew,
 ) -> Bool {
-  seen.size == calls.size and -skew <= seen_now - now <= skew and every i, call in calls {
-    seen[i] == Call { ..call, at: seen[i].at }
-      and -skew <= seen[i].at - call.at <= skew
-      and if window.kind is :sliding { seen[i].at - call.at == seen_now - now } else { true }
-  }
+  is_timing(calls, seen, window, skew, ahead: seen_now - now)
 }
 
 pub proof fn worst_load_is_enough(
@@ -29,6 +24,7 @@ pub proof fn worst_load_is_enough(
   skew: Skew,
 ) {
   require is_within_skew(calls, now, seen, seen_now, window, skew)
+  require every call in calls { call.at <= now }
   claim load_of(seen, window, seen_now) <= worst_load_of(calls, window, now, skew)
 
   prove every i, call in calls {
@@ -48,7 +44,7 @@ pub spec fn worst_view(calls: [Call], now: Moment, window: Window, skew: Skew) -
 }
 
 pub proof fn worst_load_can_happen(calls: [Call], now: Moment, window: Window, skew: Skew) {
-  require every call in calls { call.at <= now }
+  require every call in calls { call.sent <= call.at <= now }
 
   spec seen = worst_view(calls, now, window, skew)
   spec seen_now = worst_now(now, window, skew)

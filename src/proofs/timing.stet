@@ -58,3 +58,28 @@ pub proof fn kindest_load_is_enough(
   prove load_of(seen[..index], window, now)
     <= worst_load_of(calls[..index], window, call.sent, skew)
 }
+
+// Returns the timing that best explains the last call's result. It's as far from the earlier calls
+// as it can be if it was accepted, and as close as it can be if it was refused.
+pub spec fn kindest_timing(earlier: [Call], call: Call, window: Window, skew: Skew) -> [Call] {
+  leeway = window.leeway(skew)
+  if call.is_accepted {
+    earlier.map(other => Call { ..other, at: other.sent - leeway })
+      + [Call { ..call, at: call.at + leeway }]
+  } else {
+    worst_view(earlier, call.sent, window, skew)
+      + [Call { ..call, at: worst_now(call.sent, window, skew) }]
+  }
+}
+
+pub proof fn kindest_load_can_happen(calls: [Call], index: Int, window: Window, skew: Skew) {
+  require is_in_order(calls) and 0 <= index < calls.size
+
+  spec seen = kindest_timing(calls[..index], calls[index], window, skew)
+
+  claim is_timing(calls[..index + 1], seen, window, skew, 0s)
+  claim load_of(seen[..index], window, seen[index].at)
+    == kindest_load_of(calls[..index], calls[index], window, skew)
+
+  worst_load_can_happen(calls[..index], calls[index].sent, window, skew)
+}
