@@ -16,17 +16,18 @@ fn Service.send(edit self) -> Outcome {
 }
 
 fn main() {
-  var service = Service {}, sent = 0
+  var service = Service {}, delivered = 0
   var learner = Learner.new([1s, 2s, 1m], Options { clock_skew: 50ms })
   start = Clock.now()
-  while sent < 30 {
+  while delivered < 30 {
     plan = learner.next_call(Clock.now())
     if clock.sleep_until(plan.at) is not :woke { fail Interrupted {} }
-    outcome = service.send()
 
-    // The max keeps the reports in order if the clock is set back.
-    learner.report(max(Clock.now(), plan.at), 1, outcome)
-    if outcome is :accepted { sent += 1 }
+    // Each max keeps the times in order if the clock is set back.
+    sent = max(Clock.now(), plan.at)
+    outcome = service.send()
+    learner.report(max(Clock.now(), sent), 1, outcome, sent: sent)
+    if outcome is :accepted { delivered += 1 }
 
     elapsed = (Clock.now() - start).float_seconds().to_fixed(1)
     Console.print("{elapsed}s {if plan.is_probe { "probe" } else { "safe " }} {outcome}")
