@@ -125,8 +125,8 @@ pub fn Ledger.least_load(self, window: Window, now: Moment) -> Total {
   claim result == least_load_of(@history, window, now, @skew) and result <= @spent
 
   leeway = window.leeway(@skew)
-  judged = (now + leeway).micros()
-  first = @entries.partition_point(entry => window.expiry(entry.sent - leeway) <= judged)
+  start = window.start(now + leeway)
+  first = @entries.partition_point(entry => (entry.sent - leeway).micros() < start)
   proof least_load_at_cut(self, window, now, first)
   @spent_from(first)
 }

@@ -57,6 +57,19 @@ internal spec fn number_at(micros: Int, length: Length, offset: Duration) -> Int
   (micros - offset.micros()).floor_div(length.micros())
 }
 
+// Returns the earliest time at which a call could have been accepted and still count at `now`. It's
+// in microseconds, since it may lie before the first Moment.
+internal fn Window.start(self, now: Moment) -> Int {
+  claim every earlier: Moment {
+    if earlier <= now { @counts(earlier, now) == (earlier.micros() >= result) }
+  }
+
+  match @kind {
+    :sliding => now.micros() - @length.micros() + 1
+    :fixed(_) => @expiry(now) - @length.micros()
+  }
+}
+
 // Returns the time at which a call that was accepted at `at` stops counting. It's in microseconds,
 // since it may lie beyond the last Moment.
 internal fn Window.expiry(self, at: Moment) -> Int {

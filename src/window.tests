@@ -11,6 +11,17 @@ test expiry {
   Window { length: 1m, kind: :fixed(1h + 10s) }, 15s => 70s
 }
 
+fn start(kind: Kind, now: Duration) -> Duration {
+  Window { length: 10s, kind }.start(Moment.epoch() + now) * 1us
+}
+
+test start {
+  :sliding, 12s         => 2_000_001us
+  :fixed(0s), 10s       => 10s
+  :fixed(0s), 10s - 1us => 0s
+  :fixed(3s), 2s        => -7s
+}
+
 fn latest_expiry(kind: Kind, at: Duration, skew: Skew) -> Duration {
   Window { length: 10s, kind }.latest_expiry(Moment.epoch() + at, skew) * 1us
 }
