@@ -285,6 +285,13 @@ test "skew can't explain one that's any earlier" {
   expect learner.restarts == 1
 }
 
+test "under a skew of half its length, no two calls are known to share a fixed window" {
+  (clock_skew, lower) = each((500ms - 1us, 3), (500ms, 1))
+  var learner = Learner.new([1s], Options { clock_skew })
+  for _ in 0..3 { learner.report(after(500ms), 1, :accepted) }
+  expect learner.summary() == "at least 3 per sliding 1s, at least {lower} per fixed 1s"
+}
+
 test "an acceptance that raises no bound doesn't reset the pause" {
   var learner = one_sliding(10s)
   learner.see(:accepted, 0s, 1s)
