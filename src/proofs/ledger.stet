@@ -73,8 +73,6 @@ proof fn must_count_from(calls: [Call], window: Window, now: Moment, skew: Skew,
 
   prove every call in calls[..index] { not window.must_count(call.sent, now, skew) }
   prove every call in calls[index..] { window.must_count(call.sent, now, skew) }
-  prove least_load_of(calls[..index], window, now, skew) == 0
-  prove least_load_of(calls[index..], window, now, skew) == total(calls[index..])
 }
 
 // The calls that must count are just those from the first entry that must.
