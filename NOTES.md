@@ -1,30 +1,41 @@
 # Notes
 
 ## Open questions about the spec
-- **Should a probe keep clear of the ends of fixed windows?** A call within `clock_skew` of an end
-  can't raise that window's lower bound. If every probe falls there, the bound stays low and so does
-  the pace (see Delay and skew in README.md). Moving probes could cure that for a skew of less than
-  half the length, but for now their timing is unchanged.
+None.
 
 ## Rules that must always hold
-1. Every surviving candidate explains each retained acceptance and refusal, and none is discarded
-   while some quota would. Its bounds hold exactly the quotas that explain them all, which is what
-   "exactly" means in SPEC.md.
+1. The surviving combinations are exactly those that fit with the fewest windows. Their bounds hold
+   exactly the quotas that explain every retained acceptance and refusal, which is what "exactly"
+   means in SPEC.md. A survivor's bounds hold exactly the quotas that it can have in any of them.
 2. A call that isn't marked as a probe is safe under every surviving candidate.
 3. I'm never told to call before a wait that the service asked for is over.
 4. An unrelated error teaches nothing about the quota.
-5. If my service's limit is listed, its clock is within my skew (by a steady amount, for a sliding
-   window), and I report when each call was sent and answered, that limit is never ruled out and
-   only probes are refused, however long the answers take.
-6. The learner starts over exactly when nothing fits, and doesn't forget my recent calls or the
-   service's wait when it does.
+5. If my service's limits are an allowed combination, its clock is within my skew (by a steady
+   amount, for a sliding window), and I report when each call was sent and answered, those limits
+   always fit and the learner never starts over, however long the answers take. Apart from probes,
+   at most one call is ever refused for each limit beyond the first.
+6. The learner starts over exactly when no allowed combination fits, and doesn't forget my recent
+   calls or the service's wait when it does.
 7. I'm never held back from a safe call (except for the clock skew that I asked for), or held back
    for good, and probes don't hammer a service that has just refused me.
 8. With a clock skew, my calls are paced as if each fixed window might end that much sooner or
    later, and are held no longer than that needs.
-9. Each survivor is a window that I listed, and appears once.
+9. Each survivor is a window that I listed, and appears once. So does each surviving combination.
+10. While one limit explains everything, `most_limits` changes no answer.
+11. A learner that has settled gets no slower or larger as its refusals pile up.
 
 ## Other rules
+- A combination is from one to `most_limits` listed windows, all of different lengths. Its quotas
+  explain an acceptance if they all do, and a refusal if at least one does.
+- `most_limits` is 1, 2 or 3 by its type. There's no `SetupError` for another number, since a new
+  case would stop users' matches from building.
+- A limit's bounds in a combination are the quotas that it can have with some quotas for the others.
+  The upper bounds needn't all be possible at once, but probes are timed as if they were.
+- Moving on to more windows keeps the evidence and the count of restarts. Starting over goes back to
+  single limits.
+- If a probe's wait of one pause or of four ends within `clock_skew` of the end of a surviving fixed
+  window that's longer than twice the skew, it lasts until one skew after the latest such end. It's
+  moved only once, by the survivors at the time of asking, and may outlast `longest_pause`.
 - The service judged each call at some moment from its sending to its answer, both included. For a
   fixed window, that moment may be up to `clock_skew` sooner or later still.
 - A quota explains a result if some such timing, of that call and the earlier ones, gives that
@@ -52,7 +63,8 @@
 - A wait is counted from its answer, has no upper limit, and isn't evidence about the window.
   One that's zero or negative is no wait, and a short one doesn't cancel a longer one.
 - An unrelated error may be reported out of order. A probe that meets one is still due.
-- A refusal that comes during a pause starts the pause again, but doesn't double it.
-- An acceptance resets the pause only if it makes the learner start over, or raises some survivor's
-  lower bound. That includes raising it past the upper one, which rules the survivor out.
+- A refusal that comes during a pause starts the pause again, but doesn't double it. That goes by
+  the pause as it was before it was moved.
+- The pause is reset only by starting over, by moving on to more windows, or by an acceptance that
+  raises some survivor's lower bound. That includes raising it past the upper one.
 - A call that costs more than every upper bound isn't rejected. It's planned as a probe.
