@@ -60,6 +60,11 @@ four pauses (at most `longest_pause`), which is how a raised quota is noticed. S
 always wants more than the quota settles down to one refusal every ten minutes, as long as the
 learner doesn't start over.
 
+A call within `clock_skew` of the end of a fixed window can't raise that window's lower bound. So if
+the wait of one pause or of four would end there, and the window survives and is longer than twice
+the skew, the wait lasts until one skew after that end. With several such ends it takes the latest,
+and it's moved only once. That may outlast `longest_pause`, and doesn't affect the doubling.
+
 ## Delay and skew
 The service may have judged a call at any moment from its sending to its answer, and for a fixed
 window, up to `clock_skew` sooner or later still. A quota is kept if some such timing explains each
@@ -85,9 +90,6 @@ over, and only probes were refused.
   lower bound stays at the cost of one call. While it survives, it holds safe calls to that pace,
   even if the real window slides. It gets worse as probes get rarer: over ten hours with `500ms`,
   11 to 13% of the quota was used. Limits of 100 and 300 a minute lost under 1% to a skew of `1s`.
-- A small skew can do the same, if every probe falls within it of a fixed window's end. A caller who
-  began on a whole second and was answered at once, with a skew of `50ms`, used 55% of a limit of 3
-  per fixed second. With answers that took 7 ms, it used all of it.
 - Without sending times, slow answers rule out the real limit again and again. With no skew, those
   runs started over up to 126 times and had up to 297 refusals, and some weren't probes.
 
@@ -132,7 +134,8 @@ sooner or later.
   the skew, could have refused it.
 - A probe comes just when it's due, and the pause doubles and is reset as [Probes](#probes) says.
 - A probe is at least `shortest_pause` after the last refusal. `next_call` holds no call for more
-  than `longest_pause` after it, except for a wait or a clock that's behind the reports.
+  than `longest_pause` and twice the skew after it, except for a wait or a clock that's behind the
+  reports.
 
 ## Where the proofs stop
 - They're about the calls as you reported them. If you give no sending time, they assume that the

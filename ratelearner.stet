@@ -302,13 +302,19 @@ pub fn Learner.next_call(self, now: Moment, cost: Cost = 1) -> Plan {
   // Only a recent refusal can make the learner hold a call back.
   claim every sooner: Moment {
     if now <= sooner < result.at and @may_call(sooner) {
-      @probing.last_refusal is some(last) and result.at <= last + @probing.longest_pause
+      @probing.last_refusal is some(last)
+        and result.at <= last + @probing.longest_pause + @clock_skew() + @clock_skew()
     }
   }
 
   start = @first_allowed(now)
   safe = @evidence.first_safe(start, cost)
-  probe = @probing.next_probe(start, @evidence.first_possible(start, cost))
+
+  // Most calls are safe before the pause is over, which saves working out a probe's time.
+  if safe is some(at) and at <= @probing.earliest(start) { return Plan { at, is_probe: false } }
+
+  possible = @evidence.first_possible(start, cost)
+  probe = @probing.next_probe(start, possible, end => @evidence.clear_of_ends(end))
   if safe is some(at) and at <= probe {
     Plan { at, is_probe: false }
   } else {
@@ -388,11 +394,12 @@ pub spec fn Learner.may_call(self, now: Moment) -> Bool {
 }
 
 // Whether a call that isn't safe is worth the risk. That takes one pause after the last refusal if
-// some survivor might accept it, and otherwise four.
+// some survivor might accept it, and otherwise four. That wait is kept clear of fixed windows'
+// ends.
 pub spec fn Learner.is_probe_due(self, now: Moment, cost: Cost) -> Bool {
   last = @probing.last_refusal else return true
   pauses = if @evidence.has_chance(now, cost) { 1 } else { 4 }
-  now >= last + min(@probing.pause * pauses, @probing.longest_pause)
+  now >= @evidence.clear_of_ends(last + min(@probing.pause * pauses, @probing.longest_pause))
 }
 
 // Whether a call would stay within the lower bound of every survivor.

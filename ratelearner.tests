@@ -302,6 +302,51 @@ test "an acceptance that raises no bound doesn't reset the pause" {
   expect learner.next_call(after(11s)) == safe_at(20600ms)
 }
 
+// Three calls were accepted and one refused, all on a whole second.
+fn after_a_burst_on_the_second(options: Options) -> Learner {
+  var learner = Learner.new([1s], options)
+  for i in 0..4 {
+    learner.report(after(0s), 1, if i < 3 { :accepted } else { :refused })
+  }
+
+  learner
+}
+
+test "a probe's wait keeps clear of the end of a fixed window" {
+  learner = after_a_burst_on_the_second(Options { clock_skew: 50ms })
+  expect learner.next_call(after(0s), 2) == probe_at(1050ms)
+  expect learner.next_call(after(0s), 4) == probe_at(4050ms)
+
+  // It's only the wait that's moved, and not a probe that's asked for later.
+  expect learner.next_call(after(1970ms), 2) == probe_at(1970ms)
+}
+
+test "a window that's no longer than twice the skew moves no probe" {
+  learner = after_a_burst_on_the_second(Options { clock_skew: 500ms })
+  expect learner.next_call(after(0s), 2) == probe_at(1s)
+  expect learner.next_call(after(0s), 4) == probe_at(4s)
+}
+
+test "a wait is moved once, past the latest end, even beyond the longest pause" {
+  fixed_offsets: List<Duration> = [0s, 40ms, -30ms, 120ms]
+  options = Options { fixed_offsets, clock_skew: 50ms, longest_pause: 1s }
+  expect after_a_burst_on_the_second(options).next_call(after(0s), 4) == probe_at(1090ms)
+}
+
+test "a window that has been ruled out moves no probe" {
+  var learner = Learner.new([10s], Options { clock_skew: 50ms })
+  learner.report(after(9s), 1, :accepted)
+  learner.report(after(16s), 1, :refused)
+  expect learner.summary() == "1 per sliding 10s"
+  expect learner.next_call(after(16s), 2) == probe_at(20s)
+}
+
+test "the pause doubles once it would have been over, had it not been moved" {
+  var learner = after_a_burst_on_the_second(Options { clock_skew: 50ms })
+  learner.report(after(1s), 4, :refused)
+  expect learner.next_call(after(1s), 4) == probe_at(9050ms)
+}
+
 test "a failure's message says what was wrong" {
   expect "{SetupError.no_lengths}" == "at least one window length is needed"
   expect "{SetupError.length_not_positive(-1s)}" == "a window can't be -1s long"

@@ -192,3 +192,26 @@ pub fn Evidence.first_possible(self, start: Moment, cost: Cost) -> Moment? {
 
   Moment.checked_from_micros(first)
 }
+
+// Returns when a probe's wait really ends, if it would otherwise end at `at`. It's moved just once,
+// past the latest end of a surviving fixed window that's within the skew of `at`.
+pub fn Evidence.clear_of_ends(self, at: Moment) -> Moment {
+  claim at <= result <= at + @ledger.skew + @ledger.skew
+  claim every candidate in @candidates {
+    if candidate.fits() { result >= candidate.window.clear_of_end(at, @ledger.skew) }
+  }
+
+  claim result == at or any candidate in @candidates {
+    candidate.fits() and result == candidate.window.clear_of_end(at, @ledger.skew)
+  }
+
+  if @ledger.skew == 0s { return at }
+  var clear = at
+  for candidate in @candidates {
+    if candidate.fits() {
+      clear = max(clear, candidate.window.clear_of_end(at, @ledger.skew))
+    }
+  }
+
+  clear
+}

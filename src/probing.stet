@@ -31,13 +31,26 @@ pub fn Probing.note_refusal(edit self, at: Moment) {
 // Goes back to the shortest pause, because there's more to learn than we thought.
 pub fn Probing.note_surprise(edit self) { @pause = @shortest_pause }
 
-// Returns the time for a probe, from `start` on. `possible` is the first time at which some
-// survivor might accept it.
-pub fn Probing.next_probe(self, start: Moment, possible: Moment?) -> Moment {
-  last = @last_refusal else return start
+// Returns a time from `start` on before which there's no probe, whatever the survivors are.
+pub fn Probing.earliest(self, start: Moment) -> Moment {
+  if @last_refusal is some(last) { max(start, last + @pause) } else { start }
+}
 
-  // A probe that every survivor would refuse is the only way to find that they're all wrong. Its
-  // time doesn't depend on their windows, or a wrong one of an hour could stall us for that long.
-  recheck = last + min(@pause * patience, @longest_pause)
-  max(start, max(last + @pause, min(possible else recheck, recheck)))
+// Returns the time for a probe, from `start` on. `possible` is the first time at which some
+// survivor might accept it, and `moved` gives the time at which a wait really ends.
+pub inline fn Probing.next_probe(
+  self,
+  start: Moment,
+  possible: Moment?,
+  moved: fn(Moment) -> Moment,
+) -> Moment {
+  last = @last_refusal else return start
+  rested = max(start, moved(last + @pause))
+  if possible is some(at) and at <= rested { return rested }
+
+  // A probe that every survivor would refuse is the only way to find that they're all wrong. It
+  // doesn't wait for their windows to drain, or a wrong one of an hour could stall us for that
+  // long.
+  recheck = moved(last + min(@pause * patience, @longest_pause))
+  max(rested, min(possible else recheck, recheck))
 }

@@ -102,6 +102,38 @@ internal fn Window.latest_expiry(self, at: Moment, skew: Skew) -> Int {
   }
 }
 
+// Whether one of these windows ends at this time, which is in microseconds.
+internal spec fn Window.ends_at(self, micros: Int) -> Bool {
+  @kind is :fixed(offset) and (micros - offset.micros()).floor_mod(@length.micros()) == 0
+}
+
+// Whether a probe that's due at `at` should wait for the end of a window at `end` to pass. A call
+// within the skew of that end isn't known to be in either window, so it can't raise the lower
+// bound. Waiting wouldn't help a window that has no time clear of both its ends.
+internal spec fn Window.is_in_the_way(self, end: Int, at: Moment, skew: Skew) -> Bool {
+  @ends_at(end)
+    and @length.micros() > 2 * skew.micros()
+    and end - skew.micros() <= at.micros() <= end + skew.micros()
+}
+
+// Returns the time one skew after the end that's in the way at `at`, or `at` if none is.
+internal fn Window.clear_of_end(self, at: Moment, skew: Skew) -> Moment {
+  claim at <= result <= at + skew + skew
+  claim every end: Int {
+    if @is_in_the_way(end, at, skew) { result == at + (end + skew.micros() - at.micros()) * 1us }
+  }
+
+  claim result == at or any end: Int { @is_in_the_way(end, at, skew) }
+
+  :fixed(offset) = @kind else return at
+  width = 2 * skew.micros()
+  if @length.micros() <= width { return at }
+  elapsed = (at.micros() + skew.micros() - offset.micros()).floor_mod(@length.micros())
+  if elapsed > width { return at }
+  prove @is_in_the_way(at.micros() + skew.micros() - elapsed, at, skew)
+  at + (width - elapsed) * 1us
+}
+
 pub spec fn is_listed(window: Window, lengths: [Duration], offsets: [Duration]) -> Bool {
   lengths.has(window.length)
     and if window.kind is :fixed(offset) { offsets.has(offset) } else { true }

@@ -36,6 +36,22 @@ test latest_expiry {
   :fixed(0s), 0s, 25s      => 55s
 }
 
+fn clear_of_end(kind: Kind, at: Duration, skew: Skew) -> Duration {
+  Window { length: 10s, kind }.clear_of_end(Moment.epoch() + at, skew) - Moment.epoch()
+}
+
+test clear_of_end {
+  :sliding, 10s, 1s         => 10s
+  :fixed(0s), 10s, 0s       => 10s
+  :fixed(0s), 9s - 1us, 1s  => 8_999_999us
+  :fixed(0s), 9s, 1s        => 11s
+  :fixed(0s), 11s - 1us, 1s => 11s
+  :fixed(0s), 11s + 1us, 1s => 11_000_001us
+  :fixed(3s), -7s, 1s       => -6s
+  :fixed(0s), 10s, 5s - 1us => 14_999_999us
+  :fixed(0s), 10s, 5s       => 10s
+}
+
 expect "{Window { length: 1m, kind: :sliding }}" == "sliding 60s"
 expect "{Window { length: 1m, kind: :fixed(0s) }}" == "fixed 60s"
 expect "{Window { length: 1m, kind: :fixed(5s) }}" == "fixed 60s offset by 5s"

@@ -138,6 +138,19 @@ fn Model.check_survivors(self, learner: Learner) {
   }
 }
 
+// Returns when a probe's wait ends, if it would otherwise end at `at`.
+fn Model.moved(self, survivors: [Survivor], at: Int) -> Int {
+  for end in reverse at - @skew..at + @skew + 1 {
+    is_an_end = survivors.map(survivor => survivor.guess).any(guess => {
+      guess.offset is not none and guess.length > 2 * @skew and guess.start(end) == end
+    })
+
+    if is_an_end { return end + @skew }
+  }
+
+  at
+}
+
 fn Model.check_plan(self, learner: Learner, now: Int, cost: Int) {
   survivors = @survivors()
   start = max(now, (@wait_ends + @calls.map(call => call.at)).max() else now)
@@ -150,7 +163,8 @@ fn Model.check_plan(self, learner: Learner, now: Int, cost: Int) {
   sensible = seconds.filter(at => {
     last = @last_refusal() else return true
     has_chance = @verdicts(survivors, at, cost).has(true)
-    safe.has(at) or at - last >= if has_chance { @pause } else { min(4 * @pause, longest_pause) }
+    wait = if has_chance { @pause } else { min(4 * @pause, longest_pause) }
+    safe.has(at) or at >= @moved(survivors, last + wait)
   })
 
   expect learner.next_call(Moment.from_seconds(now), cost)

@@ -102,15 +102,7 @@ test "with clock_skew, it settles on a service whose clock is a little off" {
   _ = caller.run(edit hidden, 1m, latency)
   tally = caller.run(edit hidden, 1h, latency)
   expect caller.learner.restarts == 0 and tally.refused <= 16
-
-  // In this run every probe is within the skew of a whole second, so no two calls are ever known to
-  // have shared a fixed window. Only one call a second is then safe.
-  if offset == 30ms and latency == 0s {
-    expect "{caller.learner.survivors()}" == "[3 per sliding 1s, 1 to 3 per fixed 1s]"
-    expect tally.accepted >= 5913
-  } else {
-    expect tally.accepted >= 3 * 3600
-  }
+  expect tally.accepted >= 3 * 3600
 }
 
 test "a limit that isn't listed still gets most calls through" {
