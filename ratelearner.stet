@@ -8,12 +8,16 @@ pub module
 must only panic explicitly
 
 import ./src/candidate
+import ./src/combination
+import ./src/cover
 import ./src/evidence { Evidence, explains }
 import ./src/ledger { Call, load_of }
 import ./src/probing { Probing }
 import ./src/window { is_listed, list_windows }
 
 pub type Candidate = candidate.Candidate
+pub type Combination = combination.Combination
+pub type LimitCount = cover.LimitCount
 pub type Quota = candidate.Quota
 pub type Cost = ledger.Cost
 pub type Window = window.Window
@@ -30,9 +34,14 @@ pub data Options {
   clock_skew: Duration = 0s,
 
   // After a refusal, probes stop for a while. The pause doubles with each further refusal, and goes
-  // back to the shortest when the learner starts over, or an acceptance raises a lower bound.
+  // back to the shortest when the learner starts over or moves on to more limits, or an acceptance
+  // raises a lower bound.
   shortest_pause: Duration = 1s,
   longest_pause: Duration = 10m,
+
+  // The most limits that the service may have at once, such as one a second and one a minute. The
+  // learner only turns to several when no fewer can explain the calls.
+  most_limits: LimitCount = 1,
 }
 
 pub type SetupError = no_lengths | length_not_positive(Duration) | negative_skew | invalid_pauses
@@ -120,13 +129,19 @@ pub fn Learner.new(lengths: [Duration], options: Options = Options {}) -> Learne
 
   if options.clock_skew < 0s { fail :negative_skew }
   if not (0s < options.shortest_pause <= options.longest_pause) { fail :invalid_pauses }
+  windows = list_windows(lengths, options.fixed_offsets)
   Learner {
-    evidence: Evidence.new(list_windows(lengths, options.fixed_offsets), options.clock_skew),
+    evidence: Evidence.new(windows, options.clock_skew, options.most_limits),
     probing: Probing.new(options.shortest_pause, options.longest_pause),
   }
 }
 
-// Returns the candidates that the evidence hasn't contradicted. There's always at least one.
+// Returns the combinations that explain the retained calls with the fewest windows. There's always
+// at least one.
+pub fn Learner.combinations(self) -> List<Combination> { @evidence.combinations() }
+
+// Returns each window that's in a surviving combination, with bounds that hold the quotas that it
+// can have in any of them. There's always at least one.
 pub fn Learner.survivors(self) -> List<Candidate> {
   claim not result.is_empty()
 
@@ -167,7 +182,7 @@ pub fn Learner.survivors(self) -> List<Candidate> {
     }
   }
 
-  @evidence.candidates.filter(candidate => candidate.fits())
+  @evidence.survivors()
 }
 
 // Tells the learner how a call went. `at` is when the answer arrived, and `wait` is how long from
@@ -254,10 +269,12 @@ pub fn Learner.report(
   if cost > Int.max_value() - @evidence.ledger.spent { fail :total_cost_too_large }
 
   is_lucky = call.is_accepted and @evidence.would_raise_bound(at, cost)
+  limit_count = @evidence.limit_count()
   starts_over = @evidence.add(call)
+  moves_on = @evidence.limit_count() > limit_count
   if starts_over { @restarts += 1 }
   if not call.is_accepted { @probing.note_refusal(at) }
-  if is_lucky or starts_over { @probing.note_surprise() }
+  if is_lucky or starts_over or moves_on { @probing.note_surprise() }
 }
 
 // Returns the earliest sensible time for a call: as soon as it's safe, or sooner if a probe is due.
@@ -370,8 +387,8 @@ spec fn Learner.can_explain(self, calls: [Call]) -> Bool {
 
 // Whether some survivor's lower bound no longer explains a longer history.
 spec fn Learner.is_outgrown_by(self, calls: [Call]) -> Bool {
-  any candidate in @evidence.candidates {
-    candidate.fits()
+  any i, candidate in @evidence.candidates {
+    @evidence.survives(i)
       and not explains(candidate.window, candidate.lower, calls, @first_retained(), @clock_skew())
   }
 }
@@ -394,8 +411,8 @@ pub spec fn Learner.may_call(self, now: Moment) -> Bool {
 }
 
 // Whether a call that isn't safe is worth the risk. That takes one pause after the last refusal if
-// some survivor might accept it, and otherwise four. That wait is kept clear of fixed windows'
-// ends.
+// some surviving combination might accept it, and otherwise four. That wait is kept clear of fixed
+// windows' ends.
 pub spec fn Learner.is_probe_due(self, now: Moment, cost: Cost) -> Bool {
   last = @probing.last_refusal else return true
   pauses = if @evidence.has_chance(now, cost) { 1 } else { 4 }

@@ -45,3 +45,9 @@ internal fn Candidate.narrowed(self, call: Call, load: Int) -> Candidate {
   if @upper is some(upper) and upper < needed { return self }
   Candidate { ..self, upper: needed - 1 }
 }
+
+// Of two sets of bounds that differ only in the upper one, returns the one that holds more quotas.
+internal fn Candidate.wider(self, other: Candidate) -> Candidate {
+  upper = @upper else return self
+  if other.upper is some(other_upper) and other_upper <= upper { self } else { other }
+}

@@ -37,7 +37,7 @@ pub fn Probing.earliest(self, start: Moment) -> Moment {
 }
 
 // Returns the time for a probe, from `start` on. `possible` is the first time at which some
-// survivor might accept it, and `moved` gives the time at which a wait really ends.
+// surviving combination might accept it, and `moved` gives the time at which a wait really ends.
 pub inline fn Probing.next_probe(
   self,
   start: Moment,
