@@ -1,8 +1,8 @@
 // Compares the learner with a model that's written from the spec. The model forgets no call, keeps
 // no bounds, and tries every quota and every second in turn.
-import ratelearner { Learner, Options, Outcome, Plan }
+import random
+import ratelearner { Candidate, Learner, LimitCount, Options, Outcome, Plan }
 
-const lengths = [2, 5]
 const offsets = [0, 3]
 const shortest_pause = 1
 const longest_pause = 9
@@ -13,8 +13,11 @@ const unlimited = 100
 data Guess { length: Int, offset: Int? }
 data Seen { sent: Int, at: Int, cost: Int, is_accepted: Bool }
 data Survivor { guess: Guess, quotas: List<Int> }
+type Combination = List<Survivor>
 
 type Model {
+  lengths: List<Int>,
+  most_limits: Int,
   skew: Int,
   calls: List<Seen> = [],
 
@@ -26,8 +29,8 @@ type Model {
   pause: Int = shortest_pause,
 }
 
-fn guesses() -> List<Guess> {
-  lengths.flat_map(length => {
+fn Model.guesses(self) -> List<Guess> {
+  @lengths.flat_map(length => {
     var all: List<Guess> = [Guess { length, offset: none }]
     for offset in offsets { all.push(Guess { length, offset }) }
     all
@@ -74,18 +77,78 @@ fn Guess.explanations(self, earlier: [Seen], call: Seen, skew: Int) -> Set<Int> 
 
 fn all_quotas() -> List<Int> { List.filled_by(unlimited + 1, quota => quota) }
 
-fn Model.survivors(self) -> List<Survivor> {
-  var survivors = List<Survivor>()
-  for i, guess in guesses() {
-    var quotas = all_quotas()
-    for by_guess in @explanations[@first_retained..] {
-      quotas.retain(quota => by_guess[i].has(quota))
+// Returns every list of `size` guesses whose lengths rise, as positions among the guesses.
+fn Model.choices(self, size: Int) -> List<List<Int>> {
+  if size == 0 { return [[]] }
+  guesses = @guesses()
+  var choices = List<List<Int>>()
+  for shorter in @choices(size - 1) {
+    for i, guess in guesses {
+      if shorter.all(j => guesses[j].length < guess.length) { choices.push(shorter + [i]) }
     }
-
-    if not quotas.is_empty() { survivors.push(Survivor { guess, quotas }) }
   }
 
-  survivors
+  choices
+}
+
+// Some quotas of one guess that all explain the same retained calls, so they can be tried together.
+data Alike { explains: List<Bool>, quotas: List<Int> }
+
+fn Model.alike_quotas(self, guess: Int) -> List<Alike> {
+  retained = @explanations[@first_retained..]
+  all_quotas()
+    .group_by(quota => retained.map(by_guess => by_guess[guess].has(quota)))
+    .map((explains, quotas) => Alike { explains, quotas })
+}
+
+// Returns every way to take one item from each list.
+fn product(lists: [List<Alike>]) -> List<List<Alike>> {
+  last = lists.last() else return [[]]
+  product(lists[..lists.size - 1]).flat_map(others => last.map(item => others + [item]))
+}
+
+// Returns the combinations that fit with the fewest windows.
+fn Model.combinations(self) -> List<Combination> {
+  guesses = @guesses()
+  calls = @calls[@first_retained..]
+  indexes = List.filled_by(calls.size, n => n)
+
+  // Every quota has to explain each acceptance, and at least one has to explain each refusal.
+  options = List.filled_by(guesses.size, i => {
+    @alike_quotas(i)
+      .filter(alike => indexes.all(n => alike.explains[n] or not calls[n].is_accepted))
+  })
+
+  var found = List<Combination>()
+  for size in 1..=@most_limits {
+    for choice in @choices(size) {
+      fitting = product(choice.map(i => options[i]))
+        .filter(way => indexes.all(n => way.any(alike => alike.explains[n])))
+      if fitting.is_empty() { continue }
+      found.push(List.filled_by(size, k => {
+        Survivor {
+          guess: guesses[choice[k]],
+          quotas: distinct(fitting.flat_map(way => way[k].quotas)),
+        }
+      }))
+    }
+
+    if not found.is_empty() { break }
+  }
+
+  found
+}
+
+fn distinct(quotas: [Int]) -> List<Int> { Set.of(quotas).into_list().sorted() }
+
+fn Model.survivors(self, combinations: [Combination]) -> List<Survivor> {
+  limits = combinations.flatten()
+  @guesses()
+    .map(guess => {
+      own = limits.filter(limit => limit.guess == guess)
+      Survivor { guess, quotas: distinct(own.flat_map(limit => limit.quotas)) }
+    })
+    .filter(survivor => not survivor.quotas.is_empty())
 }
 
 // Returns what each limit that still fits would do with a call.
@@ -105,8 +168,9 @@ fn Model.report(edit self, sent: Int, at: Int, cost: Int, outcome: Outcome, wait
   if sent > at or @calls.any(call => call.at > sent) { return false }
 
   call = Seen { sent, at, cost, is_accepted: outcome is :accepted }
+  before = @combinations()
   if call.is_accepted {
-    raises_bound = @survivors().any(survivor => {
+    raises_bound = @survivors(before).any(survivor => {
       not survivor.guess.explanations(@calls, call, @skew).has(survivor.quotas[0])
     })
 
@@ -115,27 +179,33 @@ fn Model.report(edit self, sent: Int, at: Int, cost: Int, outcome: Outcome, wait
     @pause = min(2 * @pause, longest_pause)
   }
 
-  @explanations.push(guesses().map(guess => guess.explanations(@calls, call, @skew)))
+  @explanations.push(@guesses().map(guess => guess.explanations(@calls, call, @skew)))
   @calls.push(call)
-  if @survivors().is_empty() {
+  after = @combinations()
+  if after.is_empty() or after[0].size > before[0].size { @pause = shortest_pause }
+  if after.is_empty() {
     @first_retained = @calls.size - 1
     @restarts += 1
-    @pause = shortest_pause
   }
 
   true
 }
 
-fn Model.check_survivors(self, learner: Learner) {
-  expected = @survivors()
-  expect learner.survivors().size == expected.size and learner.restarts == @restarts
-  for i, survivor in learner.survivors() {
-    guess = expected[i].guess
-    expect survivor.window.length == guess.length * 1s
-    expect survivor.window.kind == if guess.offset is some(n) { :fixed(n * 1s) } else { :sliding }
-    expect survivor.lower == expected[i].quotas.min()
-    expect (survivor.upper else unlimited) == expected[i].quotas.max()
+// Reads one of the learner's candidates in the model's terms.
+fn survivor_of(candidate: Candidate) -> Survivor {
+  offset: Int? = if candidate.window.kind is :fixed(offset) { offset / 1s } else { none }
+  expect (candidate.upper else 0) < unlimited
+  Survivor {
+    guess: Guess { length: candidate.window.length / 1s, offset },
+    quotas: all_quotas().filter(quota => candidate.lower <= quota <= (candidate.upper else quota)),
   }
+}
+
+fn Model.check_survivors(self, learner: Learner) {
+  combinations = @combinations()
+  expect learner.restarts == @restarts
+  expect learner.combinations().map(found => found.limits.map(survivor_of)) == combinations
+  expect learner.survivors().map(survivor_of) == @survivors(combinations)
 }
 
 // Returns when a probe's wait ends, if it would otherwise end at `at`.
@@ -152,7 +222,8 @@ fn Model.moved(self, survivors: [Survivor], at: Int) -> Int {
 }
 
 fn Model.check_plan(self, learner: Learner, now: Int, cost: Int) {
-  survivors = @survivors()
+  combinations = @combinations()
+  survivors = @survivors(combinations)
   start = max(now, (@wait_ends + @calls.map(call => call.at)).max() else now)
 
   // By the last of these, any pause is over and every call has left its window.
@@ -162,7 +233,9 @@ fn Model.check_plan(self, learner: Learner, now: Int, cost: Int) {
 
   sensible = seconds.filter(at => {
     last = @last_refusal() else return true
-    has_chance = @verdicts(survivors, at, cost).has(true)
+    has_chance =
+      combinations.any(limits => { limits.all(limit => @verdicts([limit], at, cost).has(true)) })
+
     wait = if has_chance { @pause } else { min(4 * @pause, longest_pause) }
     safe.has(at) or at >= @moved(survivors, last + wait)
   })
@@ -188,15 +261,16 @@ type Steps = List<Step> where it.size <= 30
 // A learner and a model that are told the same things.
 type Pair { learner: Learner, model: Model }
 
-fn Pair.new(skew: Int) -> Pair {
+fn Pair.new(skew: Int, most_limits: LimitCount = 1, lengths: [Int] = [2, 5]) -> Pair {
   learner = Learner.new(lengths.map(n => n * 1s), Options {
     fixed_offsets: offsets.map(n => n * 1s),
     clock_skew: skew * 1s,
     shortest_pause: shortest_pause * 1s,
     longest_pause: longest_pause * 1s,
+    most_limits,
   })
 
-  Pair { learner, model: Model { skew } }
+  Pair { learner, model: Model { lengths, most_limits, skew } }
 }
 
 // If it isn't known how long the call `took`, no sending time is reported.
@@ -260,4 +334,42 @@ test "it agrees about any three accepted calls, however they're spaced" {
       }
     }
   }
+}
+
+test "it agrees about several limits, whatever is reported" (
+  steps: Steps,
+  skew: Small,
+  most_limits: LimitCount,
+) {
+  var pair = Pair.new(skew, most_limits, lengths: [1, 3, 7]), now = -12
+  for step in steps {
+    now += step.delay + (step.took else 0)
+    pair.report(now, step.cost, step.outcome, step.wait else 0, step.took)
+    pair.model.check_plan(pair.learner, now, step.next_cost)
+  }
+}
+
+// Drawn outcomes seldom call for three limits, so these come from a service that has three.
+test "it agrees about a service that has three limits" {
+  most_limits = each(2, 3)
+  var most_seen = 0
+  for seed in 0..12 {
+    var rng = random.new(u64(seed)), now = -12
+    var pair = Pair.new(skew: seed / 9, most_limits, lengths: [1, 3, 7])
+    limits = [(1, 3), (3, 5), (7, 8)].map(((length, quota)) => {
+      (Guess { length, offset: if rng.below(3) == 0 { 0 } else { none } }, quota)
+    })
+
+    for _ in 0..30 {
+      now += rng.below(2)
+      cost = 1 + rng.below(3)
+      has_room =
+        limits.all(((guess, quota)) => guess.used(pair.model.calls, now, 0) + cost <= quota)
+      pair.report(now, cost, if has_room { :accepted } else { :refused }, 0)
+      pair.model.check_plan(pair.learner, now, 1 + rng.below(3))
+      most_seen = max(most_seen, pair.learner.combinations()[0].limits.size)
+    }
+  }
+
+  expect most_seen == most_limits
 }
