@@ -1,13 +1,13 @@
 // Lets the learner pace a caller of simulated services, and checks what the caller gets.
 import random
-import ratelearner { Kind, Learner, Options, Plan, Window }
+import ratelearner { Kind, Learner, LimitCount, Options, Plan, Window }
 
 const lengths = [1s, 10s, 1m]
 const start = Moment.from_seconds(1_800_000_017)
 
 type Service { window: Window, quota: Int, charges: Deque<(Moment, Int)> = Deque(), used: Int = 0 }
 
-fn Service.call(edit self, now: Moment, cost: Int) -> Bool {
+fn Service.has_room(edit self, now: Moment, cost: Int) -> Bool {
   first_counted = match @window.kind {
     :sliding => now - @window.length + 1us
     :fixed(offset) => (now - offset).round_down(@window.length) + offset
@@ -18,7 +18,11 @@ fn Service.call(edit self, now: Moment, cost: Int) -> Bool {
     @charges.pop_front()
   }
 
-  if @used + cost > @quota { return false }
+  @used + cost <= @quota
+}
+
+fn Service.call(edit self, now: Moment, cost: Int) -> Bool {
+  if not @has_room(now, cost) { return false }
   @charges.push_back((now, cost))
   @used += cost
   true
@@ -142,6 +146,90 @@ test "when answers are slow, it keeps the real limit and uses most of it" {
   expect caller.learner.restarts == 0
   expect tally.refused_safe_calls == 0 and tally.refused <= 40
   expect tally.accepted * 100 >= percent_used * 5 * 3600
+}
+
+// A service with several limits accepts a call if they all have room, and counts it against each.
+fn call_all(edit limits: [Service], now: Moment) -> Bool {
+  for edit limit in limits {
+    if not limit.has_room(now, 1) { return false }
+  }
+
+  for edit limit in limits { expect limit.call(now, 1) }
+  true
+}
+
+fn caller_of_several(most_limits: LimitCount) -> Caller {
+  Caller { learner: Learner.new([1s, 10s, 1m, 1h], Options { clock_skew: 50ms, most_limits }) }
+}
+
+// Calls as fast as the learner allows, and reports both times. Each call takes 10 to 40 ms to
+// arrive, and so does its answer.
+fn Caller.run_against(edit self, edit limits: [Service], time: Duration, seed: u64) -> Tally {
+  end = @now + time
+  var tally = Tally {}, rng = random.new(seed)
+  loop {
+    plan = @learner.next_call(@now)
+    if plan.at >= end { break }
+    arrived = plan.at + rng.between(10_000, 40_000) * 1us
+    is_accepted = call_all(edit limits, arrived)
+    @now = arrived + rng.between(10_000, 40_000) * 1us
+    @learner.report(@now, 1, if is_accepted { :accepted } else { :refused }, sent: plan.at)
+    tally.add(plan, is_accepted)
+  }
+
+  @now = max(@now, end)
+  tally
+}
+
+fn Caller.keeps(self, limits: [Service]) -> Bool {
+  @learner.combinations().any(found => {
+    found.limits.map(limit => limit.window) == limits.map(limit => limit.window)
+      and limits.all(real => {
+        found.limits.any(limit => limit.window == real.window and limit.admits(real.quota))
+      })
+  })
+}
+
+test "it finds two limits at once, and uses nearly all of the longer one" {
+  (second, minute) =
+    each((Kind.sliding, Kind.sliding), (:fixed(0s), :fixed(0s)), (:sliding, :fixed(0s)))
+  var limits = [service(5, 1s, second), service(100, 1m, minute)]
+  var caller = caller_of_several(2)
+  tally = caller.run_against(edit limits, 2h, seed: each(1, 2, 3))
+  expect caller.learner.restarts == 0 and caller.keeps(limits)
+  expect tally.accepted * 100 >= 98 * 100 * 120
+  expect tally.refused <= 40 and tally.refused_safe_calls <= 1
+}
+
+test "it finds three limits at once, and uses nearly all of the longest" {
+  kind = each(Kind.sliding, :fixed(0s))
+  var limits = [service(5, 1s, kind), service(100, 1m, kind), service(2000, 1h, kind)]
+  var caller = caller_of_several(3)
+  tally = caller.run_against(edit limits, 6h, seed: each(1, 2, 3))
+  expect caller.learner.restarts == 0 and caller.keeps(limits)
+  expect tally.accepted * 100 >= 98 * 2000 * 6
+  expect tally.refused <= 80 and tally.refused_safe_calls <= 2
+}
+
+test "it follows one of two limits that's raised" {
+  seed: u64 = each(1, 2, 3)
+  var limits = [service(5, 1s, :sliding), service(100, 1m, :sliding)]
+  var caller = caller_of_several(2)
+  _ = caller.run_against(edit limits, 2h, seed)
+  limits[1].quota = 200
+  tally = caller.run_against(edit limits, 2h, seed + 100)
+  expect caller.learner.restarts == 1
+  expect "{caller.learner.combinations()}" == "[5 per sliding 1s and 200 per sliding 60s]"
+  expect tally.accepted * 100 >= 90 * 200 * 120
+}
+
+test "while one limit explains everything, allowing more changes nothing" {
+  var limits = [service(100, 1m, each(Kind.sliding, :fixed(0s)))], same_limits = copy limits
+  var caller = caller_of_several(each(2, 3)), plain = caller_of_several(1)
+  expect caller.run_against(edit limits, 1h, seed: 1)
+    == plain.run_against(edit same_limits, 1h, seed: 1)
+  expect caller.learner.combinations() == plain.learner.combinations()
+  expect caller.learner.next_call(caller.now) == plain.learner.next_call(plain.now)
 }
 
 type Choice = Int where 0 <= it <= 2

@@ -1,6 +1,6 @@
 // Lets the learner pace a caller of a service that judges each call at a moment that the caller
 // never sees, and by a clock of its own.
-import ratelearner { Learner, Options, Outcome, Window }
+import ratelearner { Learner, LimitCount, Options, Outcome, Window }
 
 // Times are counted in ticks, which are coarse so that calls often meet the very end of a window.
 const tick = 250ms
@@ -23,9 +23,12 @@ fn Service.counts(self, earlier: Int, now: Int) -> Bool {
   (now - offset).floor_div(@length) == (earlier - offset).floor_div(@length)
 }
 
+fn Service.has_room(self, now: Int, cost: Int) -> Bool {
+  @charges.sum(charge => if @counts(charge.at, now) { charge.cost } else { 0 }) + cost <= @quota
+}
+
 fn Service.call(edit self, now: Int, cost: Int) -> Bool {
-  used = @charges.sum(charge => if @counts(charge.at, now) { charge.cost } else { 0 })
-  if used + cost > @quota { return false }
+  if not @has_room(now, cost) { return false }
   @charges.push(Charge { at: now, cost })
   true
 }
@@ -63,5 +66,53 @@ test "the real limit survives and only probes are refused, however the calls are
     expect learner.restarts == 0
     expect learner.survivors()
       .any(survivor => survivor.window == service.window() and survivor.admits(quota))
+  }
+}
+
+// The quotas grow with the lengths, so that each limit often matters.
+data Rule { offset: Choice?, extra: Ticks }
+
+test "several real limits never make it start over, and few safe calls are refused" (
+  rules: [Rule; 3],
+  count: LimitCount,
+  spare: Choice,
+  skew: Choice,
+  steady_ahead: Ahead,
+  attempts: List<Attempt>,
+) {
+  var limits = List.filled_by(count, i => {
+    Service { length: lengths[i], offset: rules[i].offset, quota: 1 + i + rules[i].extra / 2 }
+  })
+
+  var learner = Learner.new(lengths.map(ticks => ticks * tick), Options {
+    fixed_offsets: [0s, tick, 2 * tick],
+    clock_skew: skew * tick,
+    most_limits: min(count + spare, 3),
+  })
+
+  var now = -20, refused_safe_calls = 0
+  for attempt in attempts.repeat(3) {
+    plan = learner.next_call(moment(now), attempt.cost)
+    sent = (plan.at - moment(0)) / tick + attempt.late / 4
+    judged = sent + attempt.there / 2
+    sliding_now = judged + steady_ahead.clamp(-skew, skew)
+    fixed_now = judged + attempt.ahead.clamp(-skew, skew)
+    is_accepted = limits.all(limit => {
+      limit.has_room(if limit.offset is none { sliding_now } else { fixed_now }, attempt.cost)
+    })
+
+    if is_accepted {
+      for edit limit in limits {
+        expect limit.call(if limit.offset is none { sliding_now } else { fixed_now }, attempt.cost)
+      }
+    } else if not plan.is_probe {
+      refused_safe_calls += 1
+    }
+
+    now = judged + attempt.back / 2
+    outcome = if is_accepted { Outcome.accepted } else { :refused }
+    learner.report(moment(now), attempt.cost, outcome, sent: moment(sent))
+    expect learner.restarts == 0 and refused_safe_calls < count
+    expect learner.combinations().all(found => found.limits.size <= count)
   }
 }
