@@ -330,8 +330,12 @@ pub fn Learner.next_call(self, now: Moment, cost: Cost = 1) -> Plan {
   // Most calls are safe before the pause is over, which saves working out a probe's time.
   if safe is some(at) and at <= @probing.earliest(start) { return Plan { at, is_probe: false } }
 
-  possible = @evidence.first_possible(start, cost)
-  probe = @probing.next_probe(start, possible, end => @evidence.clear_of_ends(end))
+  probe = @probing.next_probe(
+    start,
+    moved: end => @evidence.clear_of_ends(end),
+    possible: () => @evidence.first_possible(start, cost),
+  )
+
   if safe is some(at) and at <= probe {
     Plan { at, is_probe: false }
   } else {

@@ -36,21 +36,24 @@ pub fn Probing.earliest(self, start: Moment) -> Moment {
   if @last_refusal is some(last) { max(start, last + @pause) } else { start }
 }
 
-// Returns the time for a probe, from `start` on. `possible` is the first time at which some
-// surviving combination might accept it, and `moved` gives the time at which a wait really ends.
+// Returns the time for a probe, from `start` on. `moved` gives the time at which a wait really
+// ends. `possible` gives the first time at which some surviving combination might accept the probe,
+// and is only asked if that matters, since there may be thousands of them.
 pub inline fn Probing.next_probe(
   self,
   start: Moment,
-  possible: Moment?,
   moved: fn(Moment) -> Moment,
+  possible: fn() -> Moment?,
 ) -> Moment {
   last = @last_refusal else return start
-  rested = max(start, moved(last + @pause))
-  if possible is some(at) and at <= rested { return rested }
 
   // A probe that every survivor would refuse is the only way to find that they're all wrong. It
   // doesn't wait for their windows to drain, or a wrong one of an hour could stall us for that
   // long.
   recheck = moved(last + min(@pause * patience, @longest_pause))
-  max(rested, min(possible else recheck, recheck))
+  if recheck <= start { return start }
+
+  rested = max(start, moved(last + @pause))
+  if recheck <= rested { return rested }
+  max(rested, min(possible() else recheck, recheck))
 }

@@ -8,7 +8,7 @@ fn refused_at(seconds: [Int]) -> Probing {
 
 // Returns the second of the next probe, when it's asked for at 0.
 fn probe(refusals: [Int], possible: Int?) -> Int {
-  refused_at(refusals).next_probe(second(0), possible.map(second), at => at).seconds()
+  refused_at(refusals).next_probe(second(0), at => at, () => possible.map(second)).seconds()
 }
 
 test probe {
@@ -29,5 +29,5 @@ test probe {
 test "a surprise goes back to the shortest pause" {
   var probing = refused_at([0, 1, 3])
   probing.note_surprise()
-  expect probing.next_probe(second(3), second(3), at => at) == second(4)
+  expect probing.next_probe(second(3), at => at, () => second(3)) == second(4)
 }
