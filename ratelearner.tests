@@ -1,3 +1,5 @@
+import random
+
 fn after(elapsed: Duration) -> Moment { Moment.epoch() + elapsed }
 
 fn Learner.summary(self) -> Text { @survivors().map(survivor => "{survivor}").join(", ") }
@@ -345,6 +347,33 @@ test "the pause doubles once it would have been over, had it not been moved" {
   var learner = after_a_burst_on_the_second(Options { clock_skew: 50ms })
   learner.report(after(1s), 4, :refused)
   expect learner.next_call(after(1s), 4) == probe_at(9050ms)
+}
+
+// The costs and the times vary, so that hardly any two refusals are alike in all the windows.
+test "the refusals that it keeps don't pile up" {
+  most_limits = each(1, 2, 3)
+  fixed_offsets = List.filled_by(6, n => n * 1700ms)
+  var learner = Learner.new([1s, 10s, 1m], Options { fixed_offsets, most_limits })
+  var rng = random.new(1), now = 0s, accepted = List<(Duration, Int)>(), refused = 0
+  var settled = List<List<Cost>>()
+  while refused < 3000 {
+    now += rng.between(1, 400) * 1ms
+    cost = rng.between(1, 6)
+    accepted.retain(((at, _)) => now - at < 10s)
+    is_accepted = [(1s, 10), (10s, 50)].all(((length, quota)) => {
+      accepted.sum(((at, charge)) => if now - at < length { charge } else { 0 }) + cost <= quota
+    })
+
+    if is_accepted { accepted.push((now, cost)) } else { refused += 1 }
+    learner.report(after(now), cost, if is_accepted { :accepted } else { :refused })
+    kept = learner.evidence.combiner.refusals
+    if refused <= 1000 { settled = kept }
+    expect kept == settled and kept.size <= if most_limits == 1 { 0 } else { 10 }
+  }
+
+  if most_limits > 1 {
+    expect learner.summary() == "10 per sliding 1s, 50 per sliding 10s"
+  }
 }
 
 test "a failure's message says what was wrong" {

@@ -1,16 +1,16 @@
 // Finds the second at which a service's day begins, by listing every second as an offset. A learner
 // that compared each window with all the others would take about a minute just to start.
-import ratelearner { Learner, Options }
+import ratelearner { Learner, LimitCount, Options }
 
 const quota = 2
 
 // The service's days begin at 07:41:13 UTC.
 const day_begins = Moment.epoch() + 7h + 41m + 13s
 
-fn main() -> u8 {
+fn finds_offset(most_limits: LimitCount) -> Bool {
   began = Clock.monotonic()
   fixed_offsets = List.filled_by(86_400, second => second * 1s)
-  var learner = Learner.new([1s, 1m, 1h, 24h], Options { fixed_offsets })
+  var learner = Learner.new([1s, 1m, 1h, 24h], Options { fixed_offsets, most_limits })
 
   for _ in 0..quota { learner.report(day_begins - 2h, 1, :accepted) }
   learner.report(day_begins - 1s, 1, :refused)
@@ -19,6 +19,11 @@ fn main() -> u8 {
   elapsed = Clock.monotonic() - began
   Console.print("{survivors} in {elapsed}")
 
-  // It takes about a tenth of a second, so the limit leaves room for a slow machine.
-  if survivors == ["2 per fixed 86400s offset by 27673s"] and elapsed < 10s { 0 } else { 1 }
+  // It takes well under a second, so the limit leaves room for a slow machine.
+  survivors == ["2 per fixed 86400s offset by 27673s"] and elapsed < 10s
+}
+
+// One limit explains these calls, so allowing three mustn't make it try every three windows.
+fn main() -> u8 {
+  if finds_offset(1) and finds_offset(3) { 0 } else { 1 }
 }
