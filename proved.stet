@@ -2,6 +2,8 @@
 // only here for its proofs, and the package's users can't import it.
 
 import ./ratelearner { Cost, Learner, Quota, Window }
+import ./src/combination { all_have_room }
+import ./src/evidence
 import ./src/ledger {
   Call, gives_result, is_timing, is_within_skew, load_of, worst_now, worst_view,
 }
@@ -30,6 +32,72 @@ pub proof fn real_limit_survives(
   } by {
     ledger.kindest_load_is_enough(calls, seen, index, window, quota, skew, ahead)
   }
+}
+
+// Take a service whose limits are an allowed combination, and whose clock is within the skew of
+// ours. Whenever each limit judged each call, from its sending to its answer, they could all be
+// real, which is what `report` needs in order never to start over.
+pub proof fn real_limits_fit(
+  learner: Learner,
+  windows: List<Window>,
+  quotas: List<Int>,
+  timings: [List<Call>],
+  aheads: [Duration],
+) {
+  spec calls = learner.history()
+  spec skew = learner.clock_skew()
+
+  require 1 <= windows.size <= learner.most_limits()
+  require quotas.size == windows.size
+    and timings.size == windows.size
+    and aheads.size == windows.size
+  require every k, window in windows {
+    learner.considers(window)
+      and quotas[k] >= 0
+      and is_timing(calls, timings[k], window, skew, aheads[k])
+      and every j in 0..k { windows[j].length < window.length }
+  }
+
+  // It accepted a call just if every limit had room for it.
+  require every index, call in calls {
+    call.is_accepted == every k, seen in timings {
+      load_of(seen[..index], windows[k], seen[index].at) + call.cost <= quotas[k]
+    }
+  }
+
+  claim learner.could_all_be_real(windows, quotas)
+
+  prove every index, call in calls {
+    call.is_accepted == all_have_room(windows, quotas, calls[..index], call, skew)
+  } by {
+    prove every k, seen in timings {
+      if call.is_accepted
+          == (load_of(seen[..index], windows[k], seen[index].at) + call.cost <= quotas[k]) {
+        call.is_accepted
+          == (ledger.kindest_load_of(calls[..index], call, windows[k], skew) + call.cost
+            <= quotas[k])
+      }
+    } by {
+      ledger.kindest_load_is_enough(calls, seen, index, windows[k], quotas[k], skew, aheads[k])
+    }
+  }
+}
+
+// Such a service refuses at most one safe call for each limit beyond the first. Its limits always
+// fit, and they survive unless fewer would do.
+pub proof fn few_safe_calls_are_refused(
+  learner: Learner,
+  windows: List<Window>,
+  quotas: List<Int>,
+) {
+  require learner.could_all_be_real(windows, quotas)
+  claim learner.refused_safe_calls() <= windows.size - 1
+  claim learner.limit_count() < windows.size
+    or learner.combinations().any(found => found.windows() == windows)
+
+  prove learner.knowledge().is_explained_by(windows, quotas)
+
+  evidence.fit_is_no_smaller(learner.knowledge(), windows, quotas)
 }
 
 // A limit that explains the retained calls gives each one its result, with some timing of that call
@@ -112,6 +180,39 @@ pub proof fn safe_call_is_accepted(
   claim if not plan.is_probe and made_at >= plan.at { is_accepted }
   claim if learner.next_safe_call(now, cost) is some(first) and made_at >= first { is_accepted }
 
+  if learner.may_call(made_at) {
+    ledger.worst_load_is_enough(
+      learner.history(),
+      made_at,
+      seen,
+      seen_at,
+      window,
+      learner.clock_skew(),
+    )
+  }
+}
+
+// The same goes for each limit of a surviving combination, with any quota that it can have there.
+pub proof fn safe_call_is_within_each_limit(
+  learner: Learner,
+  now: Moment,
+  cost: Cost,
+  made_at: Moment,
+  window: Window,
+  quota: Quota,
+  seen: [Call],
+  seen_at: Moment,
+) {
+  require learner.knowledge().can_survive_with(window, quota)
+  require is_within_skew(learner.history(), made_at, seen, seen_at, window, learner.clock_skew())
+
+  spec plan = learner.next_call(now, cost)
+  spec has_room = load_of(seen, window, seen_at) + cost <= quota
+
+  claim if not plan.is_probe and made_at >= plan.at { has_room }
+  claim if learner.next_safe_call(now, cost) is some(first) and made_at >= first { has_room }
+
+  prove learner.survivors().any(survivor => survivor.window == window and survivor.lower <= quota)
   if learner.may_call(made_at) {
     ledger.worst_load_is_enough(
       learner.history(),

@@ -8,10 +8,10 @@ pub module
 must only panic explicitly
 
 import ./src/candidate
-import ./src/combination
+import ./src/combination { explain_together, is_allowed }
 import ./src/cover
-import ./src/evidence { Evidence, explains }
-import ./src/ledger { Call, load_of }
+import ./src/evidence { Evidence, Knowledge, explains }
+import ./src/ledger { Call, kindest_load_of, load_of }
 import ./src/probing { Probing }
 import ./src/window { is_listed, list_windows }
 
@@ -93,7 +93,13 @@ pub type Learner {
 
   // How many times nothing fitted, so that the learner started over.
   pub readonly restarts: Int = 0,
+
+  // How many safe calls have been refused since then.
+  misses: ProofOnly<Count> = proof_only(Count { value: 0 }),
 }
+  claim 0 <= @misses.value < @limit_count()
+
+spec data Count { value: Int }
 
 // Starts with a sliding and a fixed candidate for each of the plausible window lengths.
 pub fn Learner.new(lengths: [Duration], options: Options = Options {}) -> Learner fails SetupError {
@@ -105,6 +111,8 @@ pub fn Learner.new(lengths: [Duration], options: Options = Options {}) -> Learne
   claim if succeeds {
     result.history().is_empty()
       and result.restarts == 0
+      and result.refused_safe_calls() == 0
+      and result.limit_count() == 1
       and result.wait_until is none
       and result.probing.last_refusal is none
       and result.probing.pause == options.shortest_pause
@@ -112,6 +120,7 @@ pub fn Learner.new(lengths: [Duration], options: Options = Options {}) -> Learne
 
   claim if succeeds {
     result.clock_skew() == options.clock_skew
+      and result.most_limits() == options.most_limits
       and result.probing.shortest_pause == options.shortest_pause
       and result.probing.longest_pause == options.longest_pause
   }
@@ -138,7 +147,30 @@ pub fn Learner.new(lengths: [Duration], options: Options = Options {}) -> Learne
 
 // Returns the combinations that explain the retained calls with the fewest windows. There's always
 // at least one.
-pub fn Learner.combinations(self) -> List<Combination> { @evidence.combinations() }
+pub fn Learner.combinations(self) -> List<Combination> {
+  claim not result.is_empty() and result.all_distinct(found => found.windows())
+
+  // They're just the smallest that fit.
+  claim every found in result {
+    @knowledge().is_surviving(found.windows()) and found.limits.size == @limit_count()
+  }
+
+  claim every windows: List<Window> {
+    if @knowledge().is_surviving(windows) { result.any(found => found.windows() == windows) }
+  }
+
+  // Each limit's bounds hold just the quotas that it can have in that combination.
+  claim every found in result {
+    every k, limit in found.limits {
+      every quota: Quota {
+        (limit.lower <= quota <= (limit.upper else quota))
+          == @knowledge().can_have(found.windows(), k, quota)
+      }
+    }
+  }
+
+  @evidence.combinations()
+}
 
 // Returns each window that's in a surviving combination, with bounds that hold the quotas that it
 // can have in any of them. There's always at least one.
@@ -149,10 +181,10 @@ pub fn Learner.survivors(self) -> List<Candidate> {
   claim every survivor in result { @considers(survivor.window) }
   claim result.all_distinct(survivor => survivor.window)
 
-  // Each one's bounds hold just the quotas that explain the retained calls.
+  // Each one's bounds hold just the quotas that it can have in some surviving combination.
   claim every survivor in result {
     survivor.admits(survivor.lower) and every quota: Quota {
-      survivor.admits(quota) == @is_explained_by(survivor.window, quota)
+      survivor.admits(quota) == @knowledge().can_survive_with(survivor.window, quota)
     }
   }
 
@@ -160,11 +192,29 @@ pub fn Learner.survivors(self) -> List<Candidate> {
   claim every survivor in result {
     every quota: Quota {
       (survivor.lower <= quota <= (survivor.upper else quota))
-        == @is_explained_by(survivor.window, quota)
+        == @knowledge().can_survive_with(survivor.window, quota)
     }
   }
 
-  // No window is left out if some quota would explain them.
+  // While one limit is enough, those are the quotas that explain the retained calls by themselves.
+  claim if @limit_count() == 1 {
+    every survivor in result {
+      every quota: Quota {
+        survivor.admits(quota) == @is_explained_by(survivor.window, quota)
+      }
+    }
+  }
+
+  // No window of a surviving combination is left out.
+  claim every window: Window {
+    every quota: Quota {
+      if @knowledge().can_survive_with(window, quota) {
+        result.any(survivor => survivor.window == window)
+      }
+    }
+  }
+
+  // Nor is any that would explain the retained calls by itself.
   claim every window: Window {
     every quota: Quota {
       if @considers(window) and @is_explained_by(window, quota) {
@@ -215,8 +265,8 @@ pub fn Learner.report(
     identical(self, Learner { ..old self, wait_until: @wait_until })
   }
 
-  // It starts over just when no limit explains the retained calls and this one.
-  claim if (old self).can_explain(@history()) {
+  // It starts over just when no allowed combination explains the retained calls and this one.
+  claim if (old self).knowledge().can_explain(@history()) {
     @restarts == old @restarts and @first_retained() == (old self).first_retained()
   } else {
     @restarts == old @restarts + 1 and @first_retained() == (old self).history().size
@@ -229,21 +279,47 @@ pub fn Learner.report(
     }
   }
 
+  // Nor while its limits are an allowed combination.
+  claim every windows: List<Window> {
+    every quotas: List<Int> {
+      if @could_all_be_real(windows, quotas) { @restarts == old @restarts }
+    }
+  }
+
+  // Each refusal of a safe call is counted, until it starts over.
+  claim @refused_safe_calls()
+    == if @restarts > old @restarts {
+      0
+    } else if succeeds
+        and outcome is :refused
+        and (old self).is_safe_despite_skew(reported.sent, cost) {
+          (old self).refused_safe_calls() + 1
+        } else {
+          (old self).refused_safe_calls()
+        }
+
+  claim if @restarts > old @restarts {
+    @limit_count() == 1
+  } else {
+    @limit_count() >= (old self).limit_count()
+  }
+
   claim every window: Window { @considers(window) == (old self).considers(window) }
-  claim @clock_skew() == (old self).clock_skew()
+  claim @clock_skew() == (old self).clock_skew() and @most_limits() == (old self).most_limits()
 
   claim @probing.last_refusal
     == if succeeds and outcome is :refused { some(at) } else { old @probing.last_refusal }
   claim @probing.shortest_pause == old @probing.shortest_pause
     and @probing.longest_pause == old @probing.longest_pause
 
-  // The pause is reset by starting over, or by an acceptance that raises a survivor's lower bound.
-  // Otherwise it's doubled by a refusal that comes once it's over.
+  // The pause is reset by starting over, by moving on to more windows, or by an acceptance that
+  // raises a survivor's lower bound. Otherwise it's doubled by a refusal that comes once it's over.
   claim if succeeds and teaches {
     pause = old @probing.pause
     is_over = old @probing.last_refusal is some(last) and at >= last + pause
     if @restarts > old @restarts
-        or (outcome is :accepted and (old self).is_outgrown_by(@history())) {
+        or @limit_count() > (old self).limit_count()
+        or (outcome is :accepted and (old self).is_outgrown_by(reported)) {
       @probing.pause == @probing.shortest_pause
     } else if outcome is :refused and is_over {
       @probing.pause == min(pause * 2, @probing.longest_pause)
@@ -261,6 +337,7 @@ pub fn Learner.report(
     @wait_until = max(at + wait, @wait_until else { at + wait })
   }
 
+  proof evidence.explains_itself(@evidence)
   if outcome is :unrelated_error { return }
 
   call = Call { sent: sent else at, at, cost, is_accepted: outcome is :accepted }
@@ -270,7 +347,16 @@ pub fn Learner.report(
 
   is_lucky = call.is_accepted and @evidence.would_raise_bound(at, cost)
   limit_count = @evidence.limit_count()
+  spec before = @evidence
+  spec is_miss = not call.is_accepted and @is_safe_despite_skew(call.sent, cost)
   starts_over = @evidence.add(call)
+  proof evidence.real_limits_explain(before, @evidence)
+  @misses = proof_only(
+    Count {
+      value: if starts_over { 0 } else if is_miss { @misses.value + 1 } else { @misses.value },
+    }
+  )
+
   moves_on = @evidence.limit_count() > limit_count
   if starts_over { @restarts += 1 }
   if not call.is_accepted { @probing.note_refusal(at) }
@@ -371,6 +457,22 @@ internal spec fn Learner.history(self) -> [Call] { @evidence.ledger.history }
 
 internal spec fn Learner.clock_skew(self) -> Duration { @evidence.ledger.skew }
 
+pub spec fn Learner.most_limits(self) -> Int { @evidence.combiner.most_limits }
+
+// How many windows each surviving combination has.
+pub spec fn Learner.limit_count(self) -> Int {
+  claim 1 <= result <= @most_limits()
+
+  @evidence.limit_count()
+}
+
+// How many calls have been refused since the learner last started over, although they were safe
+// when they were sent.
+internal spec fn Learner.refused_safe_calls(self) -> Int { @misses.value }
+
+// The retained calls, with the definitions of which combinations fit them and which survive.
+internal spec fn Learner.knowledge(self) -> Knowledge { @evidence.knowledge() }
+
 // The index of the call at which the learner last started over, or else 0.
 internal spec fn Learner.first_retained(self) -> Int { @evidence.first_retained.index }
 
@@ -380,26 +482,24 @@ pub spec fn Learner.is_explained_by(self, window: Window, quota: Int) -> Bool {
   explains(window, quota, @history(), @first_retained(), @clock_skew())
 }
 
-// Whether some limit would explain a longer history, without starting over.
-spec fn Learner.can_explain(self, calls: [Call]) -> Bool {
-  any candidate in @evidence.candidates {
-    any quota: Quota {
-      explains(candidate.window, quota, calls, @first_retained(), @clock_skew())
-    }
-  }
-}
-
-// Whether some survivor's lower bound no longer explains a longer history.
-spec fn Learner.is_outgrown_by(self, calls: [Call]) -> Bool {
+// Whether some survivor's lower bound doesn't explain this acceptance.
+spec fn Learner.is_outgrown_by(self, call: Call) -> Bool {
   any i, candidate in @evidence.candidates {
     @evidence.survives(i)
-      and not explains(candidate.window, candidate.lower, calls, @first_retained(), @clock_skew())
+      and kindest_load_of(@history(), call, candidate.window, @clock_skew()) + call.cost
+        > candidate.lower
   }
 }
 
 // Whether this limit is among the candidates, and explains every call that was ever reported.
 pub spec fn Learner.could_be_real(self, window: Window, quota: Int) -> Bool {
   @considers(window) and explains(window, quota, @history(), 0, @clock_skew())
+}
+
+// Whether these limits are an allowed combination, and explain every call that was ever reported.
+pub spec fn Learner.could_all_be_real(self, windows: [Window], quotas: [Int]) -> Bool {
+  is_allowed(windows, @evidence.candidates, @most_limits())
+    and explain_together(windows, quotas, @history(), 0, @clock_skew())
 }
 
 // Whether the window is one of the candidates, surviving or not.

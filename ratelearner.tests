@@ -4,7 +4,7 @@ fn after(elapsed: Duration) -> Moment { Moment.epoch() + elapsed }
 
 fn Learner.summary(self) -> Text { @survivors().map(survivor => "{survivor}").join(", ") }
 
-fn Learner.knowledge(self) -> (List<Candidate>, Int, Moment?) {
+fn Learner.learned(self) -> (List<Candidate>, Int, Moment?) {
   (@survivors(), @evidence.ledger.spent, @evidence.ledger.latest)
 }
 
@@ -50,7 +50,7 @@ test "reports narrow the candidates down, until nothing fits" {
 test "an unrelated error changes nothing, whenever it comes" {
   var learner = after_a_burst()
   learner.report(after(each(0s, 50s, 1000h)), each(1, Int.max_value()), :unrelated_error)
-  expect learner.knowledge() == after_a_burst().knowledge()
+  expect learner.learned() == after_a_burst().learned()
 }
 
 test "a report that's late or too large fails, and changes nothing" {
@@ -58,7 +58,7 @@ test "a report that's late or too large fails, and changes nothing" {
   outcome = each(Outcome.accepted, :refused)
   expect learner.report(after(49s), 1, outcome) fails :out_of_order(after(50s))
   expect learner.report(after(50s), Int.max_value() - 1, outcome) fails :total_cost_too_large
-  expect learner.knowledge() == after_a_burst().knowledge()
+  expect learner.learned() == after_a_burst().learned()
 }
 
 // Reports a call that costs 1, with both of its times.

@@ -36,6 +36,7 @@ pub fn Candidate.fits(self) -> Bool {
 internal fn Candidate.narrowed(self, call: Call, load: Int) -> Candidate {
   proved require 0 <= load <= Int.max_value() - call.cost
   claim result.window == @window
+  claim result.lower == if call.is_accepted { max(@lower, load + call.cost) } else { @lower }
   claim every quota: Quota {
     result.admits(quota) == (@admits(quota) and (load + call.cost <= quota) == call.is_accepted)
   }
@@ -48,6 +49,12 @@ internal fn Candidate.narrowed(self, call: Call, load: Int) -> Candidate {
 
 // Of two sets of bounds that differ only in the upper one, returns the one that holds more quotas.
 internal fn Candidate.wider(self, other: Candidate) -> Candidate {
+  proved require other.window == @window and other.lower == @lower
+  claim result.window == @window and result.lower == @lower
+  claim every quota: Quota {
+    result.admits(quota) == (@admits(quota) or other.admits(quota))
+  }
+
   upper = @upper else return self
   if other.upper is some(other_upper) and other_upper <= upper { self } else { other }
 }

@@ -1,6 +1,8 @@
 // Finds the smallest sets of windows, all of different lengths, that between them can explain every
 // refusal. It knows nothing of times or quotas.
 
+part proofs/cover
+
 import ./window { Length }
 
 // How many limits a service has at once.
@@ -12,10 +14,53 @@ pub data Reach { length: Length, explains: List<Bool> }
 // Some windows, shortest first, given by their positions in the list of them all.
 pub type Picks = List<Int>
 
+// Whether the picks are windows of rising length that between them can explain every refusal.
+pub spec fn is_cover(picks: [Int], reaches: [Reach], refusals: Int) -> Bool {
+  is_rising(picks, reaches, 0s)
+    and every refusal in 0..refusals { is_reached(refusal, picks, reaches) }
+}
+
+pub spec fn is_rising(picks: [Int], reaches: [Reach], floor: Duration) -> Bool {
+  every i in picks { 0 <= i < reaches.size and reaches[i].length > floor }
+    and every k in 0..picks.size {
+      every j in 0..k { reaches[picks[j]].length < reaches[picks[k]].length }
+    }
+}
+
+pub spec fn is_reached(refusal: Int, picks: [Int], reaches: [Reach]) -> Bool {
+  any i in picks {
+    0 <= i < reaches.size and reaches[i].explains.get(refusal) == true
+  }
+}
+
+// Whether `found` has just the covers with the fewest windows, of those with no more than `most`.
+pub spec fn are_smallest(found: [Picks], reaches: [Reach], refusals: Int, most: Int) -> Bool {
+  found.all_distinct(picks => picks)
+    and every picks in found {
+      1 <= picks.size <= most and picks.size == found[0].size and is_cover(picks, reaches, refusals)
+    }
+    and every picks: Picks {
+      if 1 <= picks.size <= most and is_cover(picks, reaches, refusals) {
+        not found.is_empty() and (found[0].size < picks.size or found.has(picks))
+      }
+    }
+}
+
 // Returns every cover that has the fewest windows, or none at all if that's more than `most`.
 pub fn smallest_covers(reaches: [Reach], refusals: Size, most: LimitCount) -> List<Picks> {
+  proved require every reach in reaches { reach.explains.size == refusals }
+  claim are_smallest(result, reaches, refusals, most)
+
   open = List.filled_by(refusals, refusal => refusal)
+  prove every picks: Picks {
+    is_cover(picks, reaches, refusals) == closes(picks, reaches, open, 0s)
+  }
+
   for count in 1..most + 1 {
+    invariant every picks: Picks {
+      if 1 <= picks.size < count { not is_cover(picks, reaches, refusals) }
+    }
+
     found = covers(reaches, open, 0s, count)
     if not found.is_empty() { return found }
   }
@@ -25,19 +70,80 @@ pub fn smallest_covers(reaches: [Reach], refusals: Size, most: LimitCount) -> Li
 
 // Returns every way to explain the `open` refusals with `count` windows, all longer than `floor`.
 fn covers(reaches: [Reach], open: [Int], floor: Duration, count: LimitCount) -> List<Picks> {
-  decreases count
+  decreases 2 * count + 1
+  proved require every reach in reaches {
+    every refusal in open { 0 <= refusal < reach.explains.size }
+  }
+
+  claim result.all_distinct(picks => picks)
+  claim every picks in result { picks.size == count and closes(picks, reaches, open, floor) }
+  claim every picks: Picks {
+    if picks.size == count and closes(picks, reaches, open, floor) { result.has(picks) }
+  }
 
   var found = List<Picks>()
-  for first, reach in reaches {
-    if reach.length <= floor { continue }
-    if count == 1 {
-      if open.all(refusal => reach.explains[refusal]) { found.push([first]) }
-      continue
+  for first in 0..reaches.size {
+    invariant found.all_distinct(picks => picks)
+    invariant every picks in found {
+      picks.size == count and picks[0] < first and closes(picks, reaches, open, floor)
     }
 
-    left = open.filter(refusal => not reach.explains[refusal])
-    for rest in covers(reaches, left, reach.length, count - 1) { found.push([first] + rest) }
+    invariant every picks: Picks {
+      if picks.size == count and picks[0] < first and closes(picks, reaches, open, floor) {
+        found.has(picks)
+      }
+    }
+
+    found.append(covers_from(first, reaches, open, floor, count))
   }
 
   found
+}
+
+// Returns those that begin with the window at `first`.
+fn covers_from(
+  first: Int,
+  reaches: [Reach],
+  open: [Int],
+  floor: Duration,
+  count: LimitCount,
+) -> List<Picks> {
+  decreases 2 * count
+  proved require 0 <= first < reaches.size
+  proved require every reach in reaches {
+    every refusal in open { 0 <= refusal < reach.explains.size }
+  }
+
+  claim result.all_distinct(picks => picks)
+  claim every picks in result {
+    picks.size == count and picks[0] == first and closes(picks, reaches, open, floor)
+  }
+
+  claim every picks: Picks {
+    if picks.size == count and picks[0] == first and closes(picks, reaches, open, floor) {
+      result.has(picks)
+    }
+  }
+
+  reach = reaches[first]
+  if reach.length <= floor { return [] }
+  if count == 1 {
+    return if open.all(refusal => reach.explains[refusal]) { [[first]] } else { [] }
+  }
+
+  left = open.filter(refusal => not reach.explains[refusal])
+  rests = covers(reaches, left, reach.length, count - 1)
+  prove every rest in rests { closes([first] + rest, reaches, open, floor) } by {
+    proof split_first(first, rest, reaches, open, left, floor)
+  }
+
+  prove every picks: Picks {
+    if picks.size == count and picks[0] == first and closes(picks, reaches, open, floor) {
+      rests.has(picks[1..]) and picks == [first] + picks[1..]
+    }
+  } by {
+    proof split_first(first, picks[1..], reaches, open, left, floor)
+  }
+
+  rests.map(rest => [first] + rest)
 }

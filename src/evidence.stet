@@ -1,14 +1,17 @@
 // Holds every candidate to the results of the calls. When none is left it combines them, if that's
 // allowed, and when no combination is left either it starts over.
 
-part proofs/evidence
+part knowledge, proofs/evidence, proofs/learning, proofs/listing, proofs/surviving
 
 import ./candidate { Candidate, Quota }
-import ./combination { Combination }
-import ./combiner { Combiner }
-import ./cover { LimitCount, Picks }
+import ./combination { Combination, all_have_room, explain_together, is_allowed }
+import ./combiner { Combiner, windows_at }
+import ./cover { LimitCount, Picks, Reach, is_cover, is_reached }
 import ./ledger { Call, Cost, Ledger, kindest_load_of, least_load_of, load_of, worst_load_of }
-import ./refusals { bounds_in }
+import ./refusals {
+  Refusal, are_enough, are_reaches, are_sized, bounds_in, is_choice, is_possible, refuse,
+  refuse_all,
+}
 import ./window { Skew, Window }
 
 // Whether a service with this limit could have given each call the result that it got, from the one
@@ -39,7 +42,8 @@ pub type Evidence {
   claim any candidate in @candidates { candidate.window.length == @ledger.horizon }
   claim @candidates.all_distinct(candidate => candidate.window)
   claim 0 <= @first_retained.index <= @ledger.history.size
-  claim any candidate in @candidates { candidate.fits() }
+  claim @knowledge().has_survivor() and @combiner.suits(@candidates)
+  claim @combiner.most_limits == 1 or @knowledge().sums_up()
 
   // The bounds hold just those quotas that explain the retained calls.
   claim every candidate in @candidates {
@@ -55,16 +59,16 @@ pub spec fn is_exact(candidate: Candidate, calls: [Call], first: Int, skew: Skew
 pub fn Evidence.new(windows: [Window], skew: Skew = 0s, most_limits: LimitCount = 1) -> Evidence {
   proved require not windows.is_empty() and windows.all_distinct(window => window)
   claim result.ledger.history.is_empty() and result.first_retained.index == 0
-  claim result.ledger.skew == skew
+  claim result.ledger.skew == skew and result.combiner.most_limits == most_limits
+  claim result.limit_count() == 1
   claim result.candidates == windows.map(window => Candidate { window })
 
   var horizon = windows[0].length
   for window in windows { horizon = max(horizon, window.length) }
-  Evidence {
-    ledger: Ledger.new(horizon, skew),
-    candidates: windows.map(window => Candidate { window }),
-    combiner: Combiner.new(most_limits),
-  }
+  candidates = windows.map(window => Candidate { window })
+  combiner = Combiner.new(most_limits)
+  proof blank_sums_up(Knowledge { candidates, combiner, calls: [], first: 0, skew })
+  Evidence { ledger: Ledger.new(horizon, skew), candidates, combiner }
 }
 
 // How many windows each surviving combination has.
@@ -72,33 +76,124 @@ pub fn Evidence.limit_count(self) -> Int { @combiner.covers.first()?.size else 1
 
 // Whether the candidate at this position is in some surviving combination.
 pub fn Evidence.survives(self, position: Int) -> Bool {
+  proved require 0 <= position < @candidates.size
+
   @candidates[position].fits() or @combiner.is_picked(position)
 }
 
 // Returns the bounds that one of a cover's windows has in it.
 fn Evidence.bounds(self, picks: Picks, position: Int) -> Candidate {
+  proved require @combiner.covers.has(picks) and picks.has(position)
+
+  proof cover_is_choice(@knowledge(), picks)
   bounds_in(@candidates, @combiner.refusals, picks, position)
 }
 
 pub fn Evidence.combinations(self) -> List<Combination> {
-  if @combiner.covers.is_empty() {
-    return @survivors().map(survivor => Combination { limits: [survivor] })
+  claim not result.is_empty() and result.all_distinct(found => found.windows())
+  claim every found in result {
+    found.limits.size == @limit_count() and @knowledge().describes(found)
   }
 
-  @combiner.covers.map(picks => Combination { limits: picks.map(i => @bounds(picks, i)) })
+  claim every windows: List<Window> {
+    if @knowledge().is_surviving(windows) { result.any(found => found.windows() == windows) }
+  }
+
+  if @combiner.covers.is_empty() {
+    fitting = @candidates.filter(candidate => candidate.fits())
+    singles = fitting.map(candidate => Combination { limits: [candidate] })
+    proof list_singles(@knowledge(), fitting, singles)
+    return singles
+  }
+
+  several = @combiner.covers.map(picks => @combination(picks))
+  proof list_covers(@knowledge(), several)
+  several
+}
+
+fn Evidence.combination(self, picks: Picks) -> Combination {
+  proved require @combiner.covers.has(picks)
+  claim result.windows() == windows_at(picks, @candidates) and @knowledge().describes(result)
+
+  proof cover_is_choice(@knowledge(), picks)
+  proof cover_survives(@knowledge(), picks)
+  combination = Combination { limits: picks.map(i => @bounds(picks, i)) }
+  prove combination.windows() == windows_at(picks, @candidates)
+  combination
 }
 
 // Returns each window that's in a surviving combination, with the widest bounds that it has in any.
 pub fn Evidence.survivors(self) -> List<Candidate> {
-  if @combiner.covers.is_empty() { return @candidates.filter(candidate => candidate.fits()) }
-
-  // None of these fits, until a cover widens it.
-  var widest = copy @candidates
-  for picks in @combiner.covers {
-    for i in picks { widest[i] = widest[i].wider(@bounds(picks, i)) }
+  claim not result.is_empty() and result.all_distinct(survivor => survivor.window)
+  claim if @limit_count() == 1 { result == @candidates.filter(candidate => candidate.fits()) }
+  claim every survivor in result {
+    survivor.fits() and any i, candidate in @candidates {
+      @survives(i) and survivor.window == candidate.window and survivor.lower == candidate.lower
+    }
   }
 
+  claim every i, candidate in @candidates {
+    if @survives(i) {
+      result.any(
+        survivor => survivor.window == candidate.window and survivor.lower == candidate.lower
+      )
+    }
+  }
+
+  claim every survivor in result {
+    every quota: Quota {
+      survivor.admits(quota) == @knowledge().can_survive_with(survivor.window, quota)
+    }
+  }
+
+  claim every window: Window {
+    every quota: Quota {
+      if @knowledge().can_survive_with(window, quota) {
+        result.any(survivor => survivor.window == window)
+      }
+    }
+  }
+
+  proof count_is_one(@knowledge())
+  if @combiner.covers.is_empty() {
+    proof widest_is_exact(@knowledge(), @candidates)
+    return @candidates.filter(candidate => candidate.fits())
+  }
+
+  widest = @widest_bounds()
+  proof widest_is_exact(@knowledge(), widest)
   widest.filter(candidate => candidate.fits())
+}
+
+// Returns the candidates, with the widest bounds that any cover gives each. The rest still don't
+// fit.
+fn Evidence.widest_bounds(self) -> List<Candidate> {
+  claim @knowledge().are_widest(result, @combiner.covers)
+
+  var widest = @candidates
+  for done, picks in @combiner.covers {
+    invariant @knowledge().are_widest(widest, @combiner.covers[..done])
+
+    proof cover_is_choice(@knowledge(), picks)
+    spec before = widest
+    for k, own in picks {
+      invariant widest.size == before.size
+      invariant every i, bounds in widest {
+        bounds.window == before[i].window
+          and bounds.lower == before[i].lower
+          and every quota: Quota {
+            bounds.admits(quota)
+              == (before[i].admits(quota)
+                or (picks[..k].has(i)
+                  and is_possible(quota, i, picks, @candidates, @combiner.refusals)))
+          }
+      }
+
+      widest[own] = widest[own].wider(@bounds(picks, own))
+    }
+  }
+
+  widest
 }
 
 // Learns from a call. Returns true if that left no combination, so that it had to start over.
@@ -109,33 +204,71 @@ pub fn Evidence.add(edit self, call: Call) -> Bool {
   claim every i, candidate in @candidates { candidate.window == (old @candidates)[i].window }
   claim @first_retained.index
     == if result { old @ledger.history.size } else { old @first_retained.index }
-  claim result == every candidate in old @candidates {
-    every quota: Quota {
-      not explains(
-        candidate.window,
-        quota,
-        @ledger.history,
-        old @first_retained.index,
-        @ledger.skew,
-      )
-    }
+  claim @combiner.most_limits == old @combiner.most_limits
+  claim result == not (old self).knowledge().can_explain(@ledger.history)
+
+  // The number of windows only falls when it starts over, and has to rise if a safe call is
+  // refused.
+  claim if result {
+    @limit_count() == 1
+  } else if not call.is_accepted and (old self).is_safe_despite_skew(call.sent, call.cost) {
+    @limit_count() > (old self).limit_count()
+  } else {
+    @limit_count() >= (old self).limit_count()
   }
 
-  var narrowed = @candidates.map(candidate => narrow(candidate, @ledger, call))
-  @combiner.add(narrowed, @ledger, call)
+  spec before = @knowledge()
+  var narrowed = learn(@candidates, edit @combiner, @ledger, call, @first_retained)
+  spec after = Knowledge {
+    ..before,
+    candidates: narrowed,
+    combiner: @combiner,
+    calls: before.calls + [call],
+  }
+
+  proof survivor_explains(before, after, call)
   starts_over = @combiner.covers.is_empty() and not narrowed.any(candidate => candidate.fits())
   if starts_over {
     // The ledger is kept, because the service is still counting the calls in it.
-    narrowed =
-      @candidates.map(candidate => narrow(Candidate { window: candidate.window }, @ledger, call))
+    for edit candidate in narrowed { candidate = Candidate { window: candidate.window } }
     @combiner = Combiner.new(@combiner.most_limits)
-    @combiner.add(narrowed, @ledger, call)
     @first_retained = proof_only(Position { index: @ledger.history.size })
+    proof blank_sums_up(knowledge_of(narrowed, @combiner, @ledger, @first_retained.index))
+    narrowed = learn(narrowed, edit @combiner, @ledger, call, @first_retained)
+  } else {
+    proof count_rises(before, after, call)
   }
 
   @candidates = narrowed
   @ledger.record(call)
   starts_over
+}
+
+// Returns the candidates, narrowed by a call that isn't yet in the ledger, and tells the combiner.
+fn learn(
+  candidates: [Candidate],
+  edit combiner: Combiner,
+  ledger: Ledger,
+  call: Call,
+  first: ProofOnly<Position>,
+) -> List<Candidate> {
+  spec before = knowledge_of(candidates, old combiner, ledger, first.index)
+
+  proved require ledger.can_record(call) and not candidates.is_empty()
+  proved require knowledge_of(candidates, combiner, ledger, first.index).is_true()
+  proved require every candidate in candidates { candidate.window.length <= ledger.horizon }
+  claim have_same_windows(candidates, result) and combiner.most_limits == old combiner.most_limits
+  claim Knowledge { ..before, candidates: result, combiner, calls: before.calls + [call] }.is_true()
+  claim if candidates[0].lower == 0 and candidates[0].upper is none { result[0].fits() }
+
+  narrowed = candidates.map(candidate => narrow(candidate, ledger, call))
+  combiner.add(narrowed, ledger, call)
+  spec after = Knowledge { ..before, candidates: narrowed, combiner, calls: before.calls + [call] }
+  prove combiner.most_limits == 1 or after.sums_up() by {
+    if combiner.most_limits > 1 { still_sums_up(before, after, call) }
+  }
+
+  narrowed
 }
 
 fn narrow(candidate: Candidate, ledger: Ledger, call: Call) -> Candidate {
@@ -216,9 +349,11 @@ pub fn Evidence.first_safe(self, start: Moment, cost: Cost) -> Moment? {
 // falls.
 pub spec fn Evidence.has_chance(self, now: Moment, cost: Cost) -> Bool {
   @candidates.any(candidate => candidate.fits() and @has_room(candidate, now, cost))
-    or any picks in @combiner.covers {
-      every i in picks { @has_room(@bounds(picks, i), now, cost) }
-    }
+    or any picks in @combiner.covers { @cover_has_room(picks, now, cost) }
+}
+
+pub spec fn Evidence.cover_has_room(self, picks: Picks, now: Moment, cost: Cost) -> Bool {
+  @combiner.covers.has(picks) and every i in picks { @has_room(@bounds(picks, i), now, cost) }
 }
 
 pub spec fn Evidence.has_room(self, limit: Candidate, now: Moment, cost: Cost) -> Bool {
@@ -242,22 +377,63 @@ pub fn Evidence.first_possible(self, start: Moment, cost: Cost) -> Moment? {
     first = min(first, @first_room(candidate, start, cost))
   }
 
-  for picks in @combiner.covers {
-    var ready = start.micros()
-    for i in picks {
-      if ready >= first { break }
-      ready = max(ready, @first_room(@bounds(picks, i), start, cost))
+  spec single = first
+  for done, picks in @combiner.covers {
+    invariant start.micros() <= first <= single
+    invariant every now: Moment {
+      if now >= start {
+        (now.micros() >= first)
+          == (now.micros() >= single
+            or any earlier in @combiner.covers[..done] { @cover_has_room(earlier, now, cost) })
+      }
     }
 
-    first = min(first, ready)
+    first = @first_cover_room(picks, start, cost, first)
   }
 
   Moment.checked_from_micros(first)
 }
 
+// Returns the first time from `start` on at which a call is within all of a cover's upper bounds,
+// or `best` if that's sooner. Most covers can be given up at their first window.
+fn Evidence.first_cover_room(self, picks: Picks, start: Moment, cost: Cost, best: Int) -> Int {
+  proved require @ledger.is_current(start)
+    and @combiner.covers.has(picks)
+    and best >= start.micros()
+  claim start.micros() <= result <= best
+  claim every now: Moment {
+    if now >= start {
+      (now.micros() >= result) == (now.micros() >= best or @cover_has_room(picks, now, cost))
+    }
+  }
+
+  proof cover_is_choice(@knowledge(), picks)
+  var ready = start.micros()
+  for done, own in picks {
+    invariant start.micros() <= ready <= best
+    invariant every now: Moment {
+      if now >= start {
+        (now.micros() >= ready)
+          == every i in picks[..done] { @has_room(@bounds(picks, i), now, cost) }
+      }
+    }
+
+    ready = max(ready, @first_room(@bounds(picks, own), start, cost))
+    if ready >= best { return best }
+  }
+
+  ready
+}
+
 // Returns the first time from `start` on at which a call is within a limit's upper bound. It's in
 // microseconds, and lies beyond the last Moment if there's no such time.
 fn Evidence.first_room(self, limit: Candidate, start: Moment, cost: Cost) -> Int {
+  proved require @ledger.is_current(start) and limit.window.length <= @ledger.horizon
+  claim result >= start.micros()
+  claim every now: Moment {
+    if now >= start { @has_room(limit, now, cost) == (now.micros() >= result) }
+  }
+
   upper = limit.upper else return start.micros()
   if cost > upper { return Int.max_value() }
   @ledger.drains_to(limit.window, upper - cost, start)
