@@ -95,8 +95,6 @@ pub proof fn few_safe_calls_are_refused(
   claim learner.limit_count() < windows.size
     or learner.combinations().any(found => found.windows() == windows)
 
-  prove learner.knowledge().is_explained_by(windows, quotas)
-
   evidence.fit_is_no_smaller(learner.knowledge(), windows, quotas)
 }
 

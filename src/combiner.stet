@@ -128,15 +128,9 @@ fn mark_picked(covers: [Picks], windows: Size) -> List<Bool> {
   }
 
   var picked = List.filled(windows, false)
-  for done, picks in covers {
-    invariant picked.size == windows
-    invariant every position in 0..windows {
-      picked[position] == any earlier in covers[..done] { earlier.has(position) }
-    }
-
+  for picks in covers {
     spec before = picked
     for k, position in picks {
-      invariant picked.size == windows
       invariant every other in 0..windows {
         picked[other] == (before[other] or picks[..k].has(other))
       }

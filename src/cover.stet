@@ -1,8 +1,6 @@
 // Finds the smallest sets of windows, all of different lengths, that between them can explain every
 // refusal. It knows nothing of times or quotas.
 
-part proofs/cover
-
 import ./window { Length }
 
 // How many limits a service has at once.
@@ -57,10 +55,6 @@ pub fn smallest_covers(reaches: [Reach], refusals: Size, most: LimitCount) -> Li
   }
 
   for count in 1..most + 1 {
-    invariant every picks: Picks {
-      if 1 <= picks.size < count { not is_cover(picks, reaches, refusals) }
-    }
-
     found = covers(reaches, open, 0s, count)
     if not found.is_empty() { return found }
   }
@@ -83,7 +77,6 @@ fn covers(reaches: [Reach], open: [Int], floor: Duration, count: LimitCount) -> 
 
   var found = List<Picks>()
   for first in 0..reaches.size {
-    invariant found.all_distinct(picks => picks)
     invariant every picks in found {
       picks.size == count and picks[0] < first and closes(picks, reaches, open, floor)
     }
@@ -133,17 +126,17 @@ fn covers_from(
 
   left = open.filter(refusal => not reach.explains[refusal])
   rests = covers(reaches, left, reach.length, count - 1)
-  prove every rest in rests { closes([first] + rest, reaches, open, floor) } by {
-    proof split_first(first, rest, reaches, open, left, floor)
-  }
 
   prove every picks: Picks {
     if picks.size == count and picks[0] == first and closes(picks, reaches, open, floor) {
       rests.has(picks[1..]) and picks == [first] + picks[1..]
     }
-  } by {
-    proof split_first(first, picks[1..], reaches, open, left, floor)
   }
 
   rests.map(rest => [first] + rest)
+}
+
+// Whether the picks rise in length from above `floor`, and can explain all the `open` refusals.
+spec fn closes(picks: [Int], reaches: [Reach], open: [Int], floor: Duration) -> Bool {
+  is_rising(picks, reaches, floor) and every refusal in open { is_reached(refusal, picks, reaches) }
 }

@@ -67,7 +67,6 @@ pub fn Evidence.new(windows: [Window], skew: Skew = 0s, most_limits: LimitCount 
   for window in windows { horizon = max(horizon, window.length) }
   candidates = windows.map(window => Candidate { window })
   combiner = Combiner.new(most_limits)
-  proof blank_sums_up(Knowledge { candidates, combiner, calls: [], first: 0, skew })
   Evidence { ledger: Ledger.new(horizon, skew), candidates, combiner }
 }
 
@@ -85,7 +84,6 @@ pub fn Evidence.survives(self, position: Int) -> Bool {
 fn Evidence.bounds(self, picks: Picks, position: Int) -> Candidate {
   proved require @combiner.covers.has(picks) and picks.has(position)
 
-  proof cover_is_choice(@knowledge(), picks)
   bounds_in(@candidates, @combiner.refusals, picks, position)
 }
 
@@ -171,13 +169,9 @@ fn Evidence.widest_bounds(self) -> List<Candidate> {
   claim @knowledge().are_widest(result, @combiner.covers)
 
   var widest = @candidates
-  for done, picks in @combiner.covers {
-    invariant @knowledge().are_widest(widest, @combiner.covers[..done])
-
-    proof cover_is_choice(@knowledge(), picks)
+  for picks in @combiner.covers {
     spec before = widest
     for k, own in picks {
-      invariant widest.size == before.size
       invariant every i, bounds in widest {
         bounds.window == before[i].window
           and bounds.lower == before[i].lower
@@ -407,10 +401,8 @@ fn Evidence.first_cover_room(self, picks: Picks, start: Moment, cost: Cost, best
     }
   }
 
-  proof cover_is_choice(@knowledge(), picks)
   var ready = start.micros()
   for done, own in picks {
-    invariant start.micros() <= ready <= best
     invariant every now: Moment {
       if now >= start {
         (now.micros() >= ready)

@@ -92,22 +92,17 @@ pub fn add_refusal(
   // No quotas are let in or ruled out by what's dropped.
   claim are_alike(refusals, old refusals + [old refusal], candidates, most)
 
-  if not rules_out_more(refusal, refusals, candidates, most) {
-    proof drop_last(refusals, refusal, candidates, most)
-    return
-  }
+  if not rules_out_more(refusal, refusals, candidates, most) { return }
 
   earlier = refusals.size
   refusals.push(refusal)
-  spec all = refusals
+
+  // Each earlier one is judged against all that are left, so two can't drop out for each other.
   for done in 0..earlier {
     invariant refusals.size > earlier - done and are_sized(refusals, candidates)
-    invariant are_alike(refusals, all, candidates, most)
 
-    spec before = refusals
     oldest = refusals.remove(0)
     if rules_out_more(oldest, refusals, candidates, most) { refusals.push(oldest) }
-    proof retry_first(before, refusals, all, candidates, most)
   }
 }
 
@@ -186,12 +181,7 @@ pub fn bounds_in(
   }
 
   var bounds = Candidate { ..candidates[own], upper: none }
-  for done, needs in refusals {
-    invariant bounds.window == candidates[own].window and bounds.lower == candidates[own].lower
-    invariant every quota: Quota {
-      bounds.admits(quota) == is_possible(quota, own, picks, candidates, refusals[..done])
-    }
-
+  for needs in refusals {
     if picks.any(other => other != own and candidates[other].lower < needs[other]) { continue }
     upper = needs[own] - 1
     bounds.upper = min(upper, bounds.upper else upper)

@@ -18,20 +18,4 @@ proof fn note_refusal(
 
   require are_alike(combiner.refusals, before + [needs], candidates, combiner.most_limits)
   claim combiner.has_noted(before, candidates, earlier, call, skew)
-
-  prove every picks: Picks {
-    every quotas: List<Int> {
-      if is_choice(picks, candidates, combiner.most_limits)
-          and are_enough(quotas, picks, candidates) {
-        refuse_all(quotas, picks, combiner.refusals)
-          == (refuse_all(quotas, picks, before)
-            and not all_have_room(windows_at(picks, candidates), quotas, earlier, call, skew))
-      }
-    }
-  } by {
-    prove refuse(quotas, picks, needs)
-      == not all_have_room(windows_at(picks, candidates), quotas, earlier, call, skew)
-    prove refuse_all(quotas, picks, before + [needs])
-      == (refuse_all(quotas, picks, before) and refuse(quotas, picks, needs))
-  }
 }

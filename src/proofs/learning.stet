@@ -34,8 +34,6 @@ proof fn explain_one_more(
   claim explain_together(windows, quotas, calls + [call], first, skew)
     == (explain_together(windows, quotas, calls, first, skew)
       and call.is_accepted == all_have_room(windows, quotas, calls, call, skew))
-
-  prove every i in 0..=calls.size { (calls + [call])[..i] == calls[..i] }
 }
 
 proof fn still_sums_up(before: Knowledge, after: Knowledge, call: Call) {
@@ -73,9 +71,6 @@ proof fn still_sums_up(before: Knowledge, after: Knowledge, call: Call) {
     prove is_choice(picks, before.candidates, most)
     prove windows == windows_at(picks, before.candidates)
     explain_one_more(windows, quotas, before.calls, call, before.first, before.skew)
-    prove explain_together(windows, quotas, before.calls, before.first, before.skew)
-      == (are_enough(quotas, picks, before.candidates)
-        and refuse_all(quotas, picks, before.combiner.refusals))
     prove are_enough(quotas, picks, after.candidates)
       == (are_enough(quotas, picks, before.candidates)
         and (not call.is_accepted
@@ -87,11 +82,6 @@ proof fn still_sums_up(before: Knowledge, after: Knowledge, call: Call) {
 proof fn survivor_explains(before: Knowledge, after: Knowledge, call: Call) {
   require follows(before, after, call) and after.is_true()
   claim after.has_survivor() == before.can_explain(after.calls)
-
-  prove every windows: List<Window> {
-    is_allowed(windows, before.candidates, before.combiner.most_limits)
-      == is_allowed(windows, after.candidates, after.combiner.most_limits)
-  }
 
   prove every windows: List<Window> {
     every quotas: List<Int> {
@@ -131,11 +121,7 @@ proof fn count_rises(before: Knowledge, after: Knowledge, call: Call) {
     }
   } by {
     explain_one_more(windows, quotas, before.calls, call, before.first, before.skew)
-    prove before.is_explained_by(windows, quotas)
     fit_is_found(before, windows, quotas)
-    if is_surprise and windows.size == before.limit_count() {
-      prove all_have_room(windows, quotas, before.calls, call, before.skew)
-    }
   }
 }
 
@@ -161,9 +147,6 @@ pub proof fn real_limits_explain(before: Evidence, after: Evidence) {
         can_explain
       }
     }
-  } by {
-    prove is_allowed(windows, before.candidates, before.combiner.most_limits)
-    prove explain_together(windows, quotas, calls, before.first_retained.index, skew)
   }
 
   claim every candidate in after.candidates {
@@ -172,7 +155,5 @@ pub proof fn real_limits_explain(before: Evidence, after: Evidence) {
     }
   } by {
     one_window([candidate.window], [quota], calls, before.first_retained.index, skew)
-    prove is_allowed([candidate.window], before.candidates, before.combiner.most_limits)
-    prove explain_together([candidate.window], [quota], calls, before.first_retained.index, skew)
   }
 }

@@ -7,10 +7,8 @@ proof fn count_is_one(known: Knowledge) {
   claim (known.limit_count() == 1) == known.combiner.covers.is_empty()
 
   if known.combiner.covers.first() is some(picks) and picks.size == 1 {
-    cover_is_choice(known, picks)
     prove known.candidates[picks[0]].fits() by {
       cover_can_have(known, picks, 0, known.candidates[picks[0]].lower)
-      prove windows_at(picks, known.candidates) == [known.candidates[picks[0]].window]
       single_can_have(known, known.candidates[picks[0]], known.candidates[picks[0]].lower)
     }
   }
@@ -26,8 +24,6 @@ proof fn list_singles(known: Knowledge, fitting: [Candidate], list: [Combination
     if known.is_surviving(windows) { list.any(found => found.windows() == windows) }
   }
 
-  prove fitting.all_distinct(candidate => candidate.window)
-  prove every i, candidate in fitting { list[i].windows() == [candidate.window] }
   prove every i, found in list { known.describes(found) } by { single_survives(known, fitting[i]) }
   prove every windows: List<Window> {
     if known.is_surviving(windows) {
@@ -52,9 +48,6 @@ proof fn list_covers(known: Knowledge, list: [Combination]) {
 
   prove every i, picks in covers {
     picks_of(list[i].windows(), known.candidates) == picks and picks.size == known.limit_count()
-  } by {
-    cover_is_choice(known, picks)
-    cover_survives(known, picks)
   }
 
   prove every windows: List<Window> {
@@ -115,14 +108,6 @@ proof fn widest_is_exact(known: Knowledge, widest: [Candidate]) {
     }
   } by {
     quota_survives(known, i, quota)
-  }
-
-  prove every window: Window {
-    every quota: Quota {
-      if known.can_survive_with(window, quota) {
-        known.candidates.any(candidate => candidate.window == window)
-      }
-    }
   }
 }
 

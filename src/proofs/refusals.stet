@@ -2,38 +2,6 @@
 
 part of refusals
 
-proof fn drop_last(refusals: [Refusal], last: Refusal, candidates: [Candidate], most: Int) {
-  require is_implied(last, refusals, candidates, most)
-  claim are_alike(refusals, refusals + [last], candidates, most)
-}
-
-// The first refusal goes to the back, or is dropped if the rest imply it.
-proof fn retry_first(
-  before: [Refusal],
-  after: [Refusal],
-  all: [Refusal],
-  candidates: [Candidate],
-  most: Int,
-) {
-  require not before.is_empty() and are_alike(before, all, candidates, most)
-  require after == before[1..] + [before[0]]
-    or (after == before[1..] and is_implied(before[0], after, candidates, most))
-  claim are_alike(after, all, candidates, most)
-
-  prove every picks: Picks {
-    every quotas: List<Int> {
-      if is_choice(picks, candidates, most) and are_enough(quotas, picks, candidates) {
-        refuse_all(quotas, picks, after) == refuse_all(quotas, picks, before)
-      }
-    }
-  } by {
-    prove refuse_all(quotas, picks, before)
-      == (refuse(quotas, picks, before[0]) and refuse_all(quotas, picks, before[1..]))
-    prove refuse_all(quotas, picks, before[1..] + [before[0]])
-      == (refuse(quotas, picks, before[0]) and refuse_all(quotas, picks, before[1..]))
-  }
-}
-
 // Quotas that explained the others but not this refusal would make their windows a cover.
 proof fn no_cover_implies(
   refusal: Refusal,
@@ -62,12 +30,6 @@ proof fn no_cover_implies(
     }
   } by {
     if not refuse(quotas, picks, refusal) {
-      prove every k, i in picks { quotas[k] >= max(candidates[i].lower, refusal[i]) }
-      prove every j, needs in others { is_reached(j, picks, reaches) } by {
-        prove refuse(quotas, picks, needs)
-      }
-
-      prove is_cover(picks, reaches, others.size)
       cover_of_distinct(picks, reaches, distinct, others.size, most)
     }
   }

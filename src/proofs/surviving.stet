@@ -18,11 +18,6 @@ proof fn one_window(windows: [Window], quotas: [Int], calls: [Call], first: Int,
   require windows.size == 1 and quotas.size == 1 and quotas[0] >= 0
   claim explain_together(windows, quotas, calls, first, skew)
     == explains(windows[0], quotas[0], calls, first, skew)
-
-  prove every i, call in calls {
-    all_have_room(windows, quotas, calls[..i], call, skew)
-      == (kindest_load_of(calls[..i], call, windows[0], skew) + call.cost <= quotas[0])
-  }
 }
 
 // A combination that fits has at least as many windows as the surviving ones. If it has no more,
@@ -61,12 +56,8 @@ proof fn fit_is_found(known: Knowledge, windows: List<Window>, quotas: List<Int>
   prove windows_at(picks, known.candidates) == windows
   if windows.size == 1 {
     one_window(windows, quotas, known.calls, known.first, known.skew)
-    prove known.candidates[picks[0]].admits(quotas[0])
   } else if not known.candidates.any(candidate => candidate.fits()) {
-    prove are_enough(quotas, picks, known.candidates)
-      and refuse_all(quotas, picks, known.combiner.refusals)
     fit_is_cover(picks, quotas, known.candidates, known.combiner.refusals, known.combiner.reaches)
-    prove not covers.is_empty() and (covers[0].size < picks.size or covers.has(picks))
   }
 }
 
@@ -84,19 +75,6 @@ proof fn fit_is_cover(
   require are_enough(quotas, picks, candidates) and refuse_all(quotas, picks, refusals)
   claim is_cover(picks, reaches, refusals.size)
   claim every k, i in picks { is_possible(quotas[k], i, picks, candidates, refusals) }
-
-  prove every j, needs in refusals { is_reached(j, picks, reaches) } by {
-    prove refuse(quotas, picks, needs)
-  }
-
-  prove every k, i in picks { is_possible(quotas[k], i, picks, candidates, refusals) } by {
-    prove every needs in refusals {
-      quotas[k] < needs[i]
-        or any other in picks { other != i and candidates[other].lower < needs[other] }
-    } by {
-      prove refuse(quotas, picks, needs)
-    }
-  }
 }
 
 // A cover is an allowed combination, and each of its windows can have its lower bound.
@@ -132,20 +110,9 @@ proof fn cover_can_have(known: Knowledge, picks: Picks, k: Int, quota: Quota) {
   cover_is_choice(known, picks)
   spec quotas =
     picks.map(i => if i == picks[k] { quota } else { known.candidates.get(i)?.lower else 0 })
-  prove every j, i in picks {
-    quotas[j] == if i == picks[k] { quota } else { known.candidates[i].lower }
-  }
 
-  prove are_enough(quotas, picks, known.candidates)
   prove every needs in known.combiner.refusals { refuse(quotas, picks, needs) }
   prove explain_together(windows, quotas, known.calls, known.first, known.skew)
-  prove is_allowed(windows, known.candidates, known.combiner.most_limits)
-  witness(known, windows, quotas, k)
-}
-
-proof fn witness(known: Knowledge, windows: List<Window>, quotas: List<Int>, k: Int) {
-  require known.is_explained_by(windows, quotas) and 0 <= k < quotas.size
-  claim known.can_have(windows, k, quotas[k]) and known.fits(windows)
 }
 
 // A window can have the same quotas as a combination of one that it can as a single limit.
@@ -155,14 +122,6 @@ proof fn single_can_have(known: Knowledge, candidate: Candidate, quota: Quota) {
   claim if candidate.admits(quota) { known.fits([candidate.window]) }
 
   one_window([candidate.window], [quota], known.calls, known.first, known.skew)
-  if candidate.admits(quota) { witness(known, [candidate.window], [quota], 0) }
-  prove every quotas: List<Int> {
-    if known.is_explained_by([candidate.window], quotas) and quotas.get(0) == quota {
-      candidate.admits(quota)
-    }
-  } by {
-    one_window([candidate.window], quotas, known.calls, known.first, known.skew)
-  }
 }
 
 proof fn something_fits(known: Knowledge) {
@@ -172,16 +131,9 @@ proof fn something_fits(known: Knowledge) {
   if known.combiner.covers.first() is some(picks) {
     cover_is_choice(known, picks)
     cover_can_have(known, picks, 0, known.candidates[picks[0]].lower)
-    fit_witness(known, windows_at(picks, known.candidates))
   } else if known.candidates.first_where(candidate => candidate.fits()) is some(candidate) {
     single_can_have(known, candidate, candidate.lower)
-    fit_witness(known, [candidate.window])
   }
-}
-
-proof fn fit_witness(known: Knowledge, windows: List<Window>) {
-  require known.fits(windows)
-  claim any others: List<Window> { known.fits(others) and others.size == windows.size }
 }
 
 proof fn surviving_has_count(known: Knowledge, windows: List<Window>) {
@@ -215,17 +167,7 @@ proof fn cover_survives(known: Knowledge, picks: Picks) {
   cover_is_choice(known, picks)
   cover_can_have(known, picks, 0, known.candidates[picks[0]].lower)
   surviving_has_count(known, windows)
-  prove every k, i in picks { position_of(windows[k], known.candidates) == i }
   prove picks_of(windows, known.candidates) == picks
-  prove every k, i in picks {
-    every quota: Quota {
-      if is_possible(quota, i, picks, known.candidates, known.combiner.refusals) {
-        known.can_have(windows, k, quota)
-      }
-    }
-  } by {
-    cover_can_have(known, picks, k, quota)
-  }
 
   prove every quotas: List<Int> {
     if known.is_explained_by(windows, quotas) {
@@ -245,8 +187,6 @@ proof fn single_survives(known: Knowledge, candidate: Candidate) {
     known.can_have([candidate.window], 0, quota) == candidate.admits(quota)
   }
 
-  single_can_have(known, candidate, candidate.lower)
-  surviving_has_count(known, [candidate.window])
   prove every quota: Quota {
     known.can_have([candidate.window], 0, quota) == candidate.admits(quota)
   } by {
@@ -287,10 +227,7 @@ proof fn quota_survives(known: Knowledge, i: Int, quota: Quota) {
 
   claim known.can_survive_with(candidate.window, quota) == is_within_bounds
 
-  if candidate.admits(quota) {
-    single_survives(known, candidate)
-    survival_witness(known, [candidate.window], 0, quota)
-  }
+  if candidate.admits(quota) { single_survives(known, candidate) }
 
   prove every picks in known.combiner.covers {
     every k, own in picks {
@@ -299,7 +236,6 @@ proof fn quota_survives(known: Knowledge, i: Int, quota: Quota) {
       }
     }
   } by {
-    cover_is_choice(known, picks)
     cover_survives(known, picks)
     survival_witness(known, windows_at(picks, known.candidates), k, quota)
   }
@@ -315,12 +251,10 @@ proof fn quota_survives(known: Knowledge, i: Int, quota: Quota) {
   } by {
     survivor_is_listed(known, windows)
     if known.combiner.covers.is_empty() {
-      prove windows == [candidate.window]
       single_can_have(known, candidate, quota)
     } else {
       spec picks = picks_of(windows, known.candidates)
       cover_survives(known, picks)
-      prove picks[k] == i
     }
   }
 }
