@@ -137,6 +137,10 @@ pub fn Ledger.worst_load(self, window: Window, now: Moment) -> Total {
   claim result == worst_load_of(@history, window, now, @skew) and result <= @spent
 
   first = @entries.partition_point(entry => window.latest_expiry(entry.at, @skew) <= now.micros())
+
+  // The search stops between the last call that has expired and the first that hasn't.
+  prove first == 0 or not window.may_count(@entries[first - 1].at, now, @skew)
+  prove first == @entries.size or window.may_count(@entries[first].at, now, @skew)
   proof load_at_cut(self, window, now, first)
   @spent_from(first)
 }

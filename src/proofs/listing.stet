@@ -113,6 +113,7 @@ proof fn widest_is_exact(known: Knowledge, widest: [Candidate]) {
 
 pub proof fn fit_is_no_smaller(known: Knowledge, windows: List<Window>, quotas: List<Int>) {
   require known.is_true() and known.is_explained_by(windows, quotas)
+  require every quota in quotas { quota <= Int.max_value() }
   claim known.limit_count() < windows.size
     or (known.limit_count() == windows.size and known.is_surviving(windows))
 

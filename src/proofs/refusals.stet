@@ -16,7 +16,7 @@ proof fn no_cover_implies(
     is_reach(reaches[i], candidate, others, i, max(candidate.lower, refusal[i]))
   }
 
-  require every reach in reaches { distinct.has(reach) }
+  require distinct.size <= Int.max_value() and every reach in reaches { distinct.has(reach) }
   require are_smallest([], distinct, others.size, most)
   claim is_implied(refusal, others, candidates, most)
 
@@ -43,7 +43,7 @@ proof fn cover_of_distinct(
   most: LimitCount,
 ) {
   require 1 <= picks.size <= most and is_cover(picks, reaches, refusals)
-  require every reach in reaches { distinct.has(reach) }
+  require distinct.size <= Int.max_value() and every reach in reaches { distinct.has(reach) }
   claim not are_smallest([], distinct, refusals, most)
 
   spec same = picks.map(i => position_of(reaches[i], distinct))

@@ -27,6 +27,7 @@ proof fn fit_is_found(known: Knowledge, windows: List<Window>, quotas: List<Int>
   spec covers = known.combiner.covers
 
   require known.is_true() and known.is_explained_by(windows, quotas)
+  require every quota in quotas { quota <= Int.max_value() }
 
   claim known.has_survivor() and known.limit_count() <= windows.size
   claim is_choice(picks, known.candidates, known.combiner.most_limits)
@@ -56,8 +57,17 @@ proof fn fit_is_found(known: Knowledge, windows: List<Window>, quotas: List<Int>
   prove windows_at(picks, known.candidates) == windows
   if windows.size == 1 {
     one_window(windows, quotas, known.calls, known.first, known.skew)
+
+    // A single limit's own bounds are exact.
+    prove known.candidates[picks[0]].admits(quotas[0])
   } else if not known.candidates.any(candidate => candidate.fits()) {
+    // The lower bounds and the kept refusals sum up the calls.
+    prove are_enough(quotas, picks, known.candidates)
+      and refuse_all(quotas, picks, known.combiner.refusals)
     fit_is_cover(picks, quotas, known.candidates, known.combiner.refusals, known.combiner.reaches)
+
+    // So the search found this cover, unless it found a smaller one.
+    prove not covers.is_empty() and (covers[0].size < picks.size or covers.has(picks))
   }
 }
 
