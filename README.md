@@ -3,7 +3,8 @@ A Stet package for calling a service that refuses excess calls without saying wh
 You list plausible window lengths, and report how each call went. For each length, as a fixed and as
 a sliding window, the learner keeps bounds on the quota and drops the candidates that the evidence
 contradicts. It tells you when to make the next call, probes now and then, and starts over when
-nothing fits. It never reads the clock, sleeps or makes a call itself.
+nothing fits. It can also learn [several limits](#several-limits) at once. It never reads the clock,
+sleeps or makes a call itself.
 
 Add it with `stet add PATH_TO_THIS_FOLDER local/ratelearner`, and then:
 
@@ -41,7 +42,8 @@ demo/main.stet is a whole program, which finds a pretend service's limit in abou
 | `next_call(now, cost)` | Returns the earliest sensible time `at`, and `is_probe` if the call isn't known to be safe. |
 | `next_safe_call(now, cost)` | Returns the earliest safe time, for a call that mustn't be a probe, or none if there isn't one. |
 | `report(at, cost, outcome, wait, sent)` | Takes `:accepted`, `:refused` or `:unrelated_error`, with the time of the answer, any Retry-After, and the time of sending, which is otherwise taken to be `at`. It fails on an acceptance or a refusal that was sent after its own answer or before the last one's, or if its cost and that of every call ever accepted would overflow an Int. |
-| `survivors()` | Lists the candidates that still fit, each with its `window`, `lower` and `upper`. |
+| `combinations()` | Lists the surviving combinations, each with its `limits`, shortest first. While one limit explains everything, each has just one. |
+| `survivors()` | Lists each window that's in a surviving combination, with its `window`, and the `lower` and `upper` bounds of the quotas that it can have in any of them. |
 | `restarts`, `wait_until` | How often it has started over, and when the service's waits end. |
 
 | Option | Default | What it sets |
@@ -49,16 +51,71 @@ demo/main.stet is a whole program, which finds a pretend service's limit in abou
 | `fixed_offsets` | `[0s]` | Where fixed windows may begin. `0s` is on the UTC minute, hour or day, and `8h` would suit a day that begins at 08:00 UTC. |
 | `clock_skew` | `0s` | How far the service's clock may be from yours. Both learning and pacing allow for a fixed window that ends that much sooner or later. |
 | `shortest_pause`, `longest_pause` | `1s`, `10m` | How long probes stop after a refusal. |
+| `most_limits` | `1` | The most limits that the service may have at once: 1, 2 or 3. Its type allows no other number, so check one from outside with `LimitCount.of(n)`. |
+
+## Several limits
+For a service that may allow, say, 5 calls a second and also 100 a minute:
+
+```stet
+var learner = Learner.new([1s, 10s, 1m, 1h], Options { clock_skew: 50ms, most_limits: 2 })
+
+// Plan and report the calls as above, and then:
+for combination in learner.combinations() {
+  Console.print("{combination}")  // 5 per sliding 1s and 100 per sliding 60s
+}
+```
+
+A *combination* is up to `most_limits` listed windows, all of different lengths, each with its own
+quota. It *fits* if some quotas explain every result since the learner last started over: all of
+them for an acceptance, and at least one for a refusal. Those that fit with the fewest windows
+*survive*, so while one limit explains everything, the option changes nothing. Moving on to more
+windows keeps all the evidence. The learner starts over, with single limits again, only when no
+allowed combination fits. A call that was planned as safe may be refused once for each limit beyond
+the first, since nothing shows that a limit is there until it refuses a call.
+
+These figures are from simulated services, with the lengths and the skew above, and answers that
+took 20 to 80 ms.
+
+**Time.** This is the mean time to plan and report a call over the first six hours, with every hour
+of the day as an offset, in five runs. Those 24 offsets all give the same windows, which makes for
+the most combinations. With one offset, a call took 1 to 2 µs.
+
+| The service's limits | `most_limits` | Combinations left | Mean | Slowest call |
+|-|-|-|-|-|
+| 100 a minute, sliding | 1 or 3 | 1 | 8 to 9 µs | under 1 ms |
+| 5 a second and 100 a minute, sliding | 2 | 1 | 9 to 12 µs | under 1 ms |
+| The same, fixed | 2 | 576 | 15 to 18 µs | under 1 ms |
+| Those and 2,000 an hour, sliding | 3 | up to 25 | 9 to 15 µs | 4 ms |
+| The same, fixed | 3 | up to 14,400 | 19 to 44 µs | 9 ms |
+
+Refusals that add nothing aren't kept. Over four months and 17,000 refusals, the last of those took
+17 to 20 µs a call in each month, and the program's peak stayed at 3.4 MB.
+
+**A limit that isn't listed.** The option doesn't find it. The learner goes on starting over, and
+may show a combination for a service that has one limit. It used about as much of the quota or a
+little less, with more refusals or fewer, depending on the service. Each range is over 20 runs of
+two hours, with the default offset.
+
+| The service's limit | `most_limits` | Quota used | Refusals | Not probes | Restarts |
+|-|-|-|-|-|-|
+| 100 per sliding 30s | 1 | 54 to 57% | 115 to 229 | 4 to 11 | 13 to 36 |
+| | 2 or 3 | 53 to 57% | 137 to 213 | 5 to 8 | 13 to 39 |
+| 100 per fixed 30s | 1 | 94 to 100% | 82 to 424 | 6 to 44 | 12 to 95 |
+| | 2 | 88 to 98% | 226 to 576 | 20 to 59 | 35 to 102 |
+| | 3 | 90 to 99% | 268 to 604 | 25 to 66 | 40 to 102 |
+| 5 per sliding 2s | 1 | 66 to 76% | 445 to 1,349 | 155 to 543 | 213 to 729 |
+| | 2 | 64 to 72% | 487 to 1,192 | 155 to 393 | 129 to 331 |
+| | 3 | 61 to 70% | 238 to 782 | 54 to 217 | 48 to 166 |
 
 ## Probes
 Until the first refusal nothing is held back, and each call that goes beyond what has been seen is a
 probe. After a refusal, safe calls carry on, but probes pause. The pause doubles, up to
 `longest_pause`, with each refusal that comes after it's over. It's reset when the learner starts
-over, or an acceptance raises some survivor's lower bound. After the pause, the next probe comes as
-soon as some survivor might accept it, however the skew falls. If none might, it comes anyway after
-four pauses (at most `longest_pause`), which is how a raised quota is noticed. So a caller who
-always wants more than the quota settles down to one refusal every ten minutes, as long as the
-learner doesn't start over.
+over or moves on to more windows, or an acceptance raises some survivor's lower bound. After the
+pause, the next probe comes as soon as it's within all the upper bounds of some one surviving
+combination, however the skew falls. If it's within none, it comes anyway after four pauses (at most
+`longest_pause`), which is how a raised quota is noticed. So a caller who always wants more than the
+quota settles down to one refusal every ten minutes, as long as the learner doesn't start over.
 
 A call within `clock_skew` of the end of a fixed window can't raise that window's lower bound. So if
 the wait of one pause or of four would end there, and the window survives and is longer than twice
@@ -80,7 +137,7 @@ over, and only probes were refused.
 | `0s` | 86 to 87% | 13 to 14 | over 99% | 13 to 14 |
 | `50ms` | 86 to 87% | 13 to 14 | 99% | 13 to 15 |
 | `300ms`, with the clocks up to 200 ms apart | 81 to 87% | 13 to 22 | 66 to 73% | 13 to 26 |
-| `500ms` | 36% | 13 | 22 to 27% | 13 to 15 |
+| `500ms` | 36% | 13 | 22 to 27% | 13 to 16 |
 | `1s` | 33% | 13 to 14 | 14 to 18% | 13 to 15 |
 
 - Delay costs a sliding window about one answer's time in each length, since a call is paced from
@@ -96,15 +153,18 @@ over, and only probes were refused.
 ## Limits
 - Use one learner for each quota, make one call at a time, and report them all. It knows nothing of
   calls that are still in flight, or of other clients.
-- A candidate is one limit. If the service has two at once, a token bucket, or a length or an offset
-  that you didn't list, the learner may keep starting over, or settle on a limit that isn't the real
-  one. It still paces, with more refusals and fewer calls.
+- If the service has more limits than `most_limits`, two of the same length, a token bucket, or a
+  length or an offset that you didn't list, the learner may keep starting over, or settle on limits
+  that aren't the real ones. It still paces, with more refusals and fewer calls.
 - If your clock is set back, no call is planned until it reaches the latest report's time again,
   however long that takes. To go on sooner, make a new learner, once `wait_until` has passed.
 - Memory is in proportion to the calls in your longest window. With a million of them, a whole
   program took 46 MB, and 2 to 4 µs to plan and report each call.
 - Time is in proportion to the candidates. With four lengths and every minute of the day as an
   offset, each call took up to 1 ms.
+- Once one limit isn't enough, time and memory can grow as the square of the offsets, or with three
+  limits as the cube. With 96 offsets that all give the same windows, three fixed limits left
+  884,736 combinations, and took 190 MB and 1.8 ms a call. List only the offsets that you need.
 
 ## What's proved
 A *retained* call is an acceptance or a refusal since the learner last started over. A quota
@@ -113,26 +173,33 @@ it's within every survivor's lower bound, even when each fixed window may end up
 sooner or later.
 
 **Learning**
-- There's always a survivor. Each is one of the windows that you listed, and appears once.
-- A survivor's bounds hold exactly the quotas that explain every retained call, and no listed window
-  is dropped while some quota would.
-- If a service's limit is listed, its clock is within `clock_skew` of yours, and it judged each call
-  between the two times that you reported, that limit is never ruled out, and the learner never
-  starts over.
+- There's always a surviving combination. The list has just the allowed ones that fit with the
+  fewest windows, each once. Each limit's bounds hold exactly the quotas that it can have in that
+  combination. So the refusals that aren't kept change no answer.
+- The survivors are the windows of those combinations, each once, and each is one that you listed. A
+  survivor's bounds hold exactly the quotas that it can have in any of them.
+- If a service's limits are an allowed combination, its clock is within `clock_skew` of yours, and
+  it judged each call between the two times that you reported, the learner never starts over. That
+  combination survives, unless one with fewer windows fits. A single limit is never ruled out.
 - An unrelated error, or a report that fails, changes nothing but the wait.
-- The learner starts over exactly when nothing fits, and still counts the earlier calls.
+- The learner starts over exactly when no allowed combination fits. It then goes back to single
+  limits, and still counts the earlier calls.
 
 **Pacing**
 - No call is planned before the end of any wait that was reported, even by a report that failed.
 - A call that isn't marked as a probe is safe, even if it's made late, so long as no other is made
   first. So is one that's made at or after the time from `next_safe_call`.
-- A service accepts such a call if its limit is listed and explains the retained calls, and its
-  clock is within `clock_skew` of yours, however long this call and the earlier ones take.
+- A service accepts such a call if its limits are a surviving combination, with quotas within the
+  bounds, and its clock is within `clock_skew` of yours, however long this call and the earlier ones
+  take.
+- If its limits are any allowed combination, with its clock and your times as above, at most one
+  such call is refused for each limit beyond the first.
 - No safe time is passed over, except for a wait or a clock that's behind the reports, and no safe
   call is marked as a probe. So `clock_skew` holds a call no longer than it has to: at any other
   time that's passed over, a service with some survivor's window and lower bound, and a clock within
   the skew, could have refused it.
-- A probe comes just when it's due, and the pause doubles and is reset as [Probes](#probes) says.
+- A probe comes just when it's due, and the pause doubles, is moved and is reset as
+  [Probes](#probes) says.
 - A probe is at least `shortest_pause` after the last refusal. `next_call` holds no call for more
   than `longest_pause` and twice the skew after it, except for a wait or a clock that's behind the
   reports.
@@ -149,9 +216,12 @@ sooner or later.
   time. So is a cost of less than 1, unless your own code rules it out.
 
 ## What's only tested
-- That the learner finds a limit, uses all of it, is seldom refused and follows a change is tested
-  against simulated services. They and a slow model have their own definitions of the windows.
-  The figures in [Delay and skew](#delay-and-skew) were only measured.
+- That the learner finds a service's limits, uses nearly all of its quota, is seldom refused and
+  follows a change is tested against simulated services. They and a slow model have their own
+  definitions of the windows. The figures in this file were only measured.
+- That the default with no skew answers as it did before there was `most_limits`, and that the
+  option changes nothing while one limit is enough.
 - The defaults, the order of the survivors, which error a failure gives, and all the messages.
 - Memory and speed. It's proved that each recorded call either halves the list of calls or finds its
   newer half still recent, but what that costs was only measured, with the scripts in test/.
+  That a settled learner keeps no more refusals is only tested.
