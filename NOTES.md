@@ -1,14 +1,17 @@
 # Notes
 
 ## Open questions about the spec
-None.
+- Should a wait that the service asked for lower the room? The ticket's formula doesn't mention
+  waits, but the room is what I can send straight away, and SPEC.md says that a wait is always
+  honored (rule 3). So the room is 0 until the wait is over, and from then on it's as the formula
+  says.
 
 ## Rules that must always hold
 1. The surviving combinations are exactly those that fit with the fewest windows. Their bounds hold
    exactly the quotas that explain every retained acceptance and refusal, which is what "exactly"
    means in SPEC.md. A survivor's bounds hold exactly the quotas that it can have in any of them.
 2. A call that isn't marked as a probe is safe under every surviving candidate.
-3. I'm never told to call before a wait that the service asked for is over.
+3. I'm never told to call before a wait that the service asked for is over, by a plan or by the room.
 4. An unrelated error teaches nothing about the quota.
 5. If my service's limits are an allowed combination, its clock is within my skew (by a steady
    amount, for a sliding window), and I report when each call was sent and answered, those limits
@@ -23,6 +26,9 @@ None.
 9. Each survivor is a window that I listed, and appears once. So does each surviving combination.
 10. While one limit explains everything, `most_limits` changes no answer.
 11. A learner that has settled gets no slower or larger as its refusals pile up.
+12. A call that costs from 1 up to the room, made at that time, is safe under every survivor.
+13. Asking for the room can't fail, and changes no other answer. It takes about as long as asking for
+    the next safe call, however large the quota is.
 
 ## Other rules
 - A combination is from one to `most_limits` listed windows, all of different lengths. Its quotas
@@ -68,3 +74,7 @@ None.
 - The pause is reset only by starting over, by moving on to more windows, or by an acceptance that
   raises some survivor's lower bound. That includes raising it past the upper one.
 - A call that costs more than every upper bound isn't rejected. It's planned as a probe.
+- The room at a time is the least that any survivor's lower bound has left, after the accepted calls
+  that may still count against it, allowing for the skew as pacing does. It's never less than 0.
+- The room is 0 before any acceptance, and at a time before the answer of the last acceptance or
+  refusal. The pause after a refusal doesn't lower it.
