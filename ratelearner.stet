@@ -445,6 +445,15 @@ pub fn Learner.next_safe_call(self, now: Moment, cost: Cost = 1) -> Moment? {
   @evidence.first_safe(@first_allowed(now), cost)
 }
 
+// Returns the most that a call made at `now` can cost and still be safe under every survivor. It's
+// 0 during a wait that the service asked for, and before the last acceptance or refusal was
+// answered. Nothing is reserved, so ask again after each report.
+//
+// A call within the room is never a probe, so plan a larger one now and then to learn the quota.
+pub fn Learner.room(self, now: Moment) -> Int {
+  if now < @first_allowed(now) { 0 } else { @evidence.room(now) }
+}
+
 // If the clock has gone back, this waits for it to catch up, so that the call can be reported.
 fn Learner.first_allowed(self, now: Moment) -> Moment {
   max(now, max(@evidence.ledger.latest else now, @wait_until else now))

@@ -339,6 +339,20 @@ pub fn Evidence.first_safe(self, start: Moment, cost: Cost) -> Moment? {
   Moment.checked_from_micros(micros)
 }
 
+// Returns the most that a call can cost and be safe at `now`, or 0 if none would be.
+pub fn Evidence.room(self, now: Moment) -> Int {
+  proved require @ledger.is_current(now)
+
+  var room = Int.max_value()
+  for i, candidate in @candidates {
+    if not @survives(i) { continue }
+    room = min(room, candidate.lower - @ledger.worst_load(candidate.window, now))
+    if room <= 0 { return 0 }
+  }
+
+  room
+}
+
 // Whether a call is within all the upper bounds of some one surviving combination, however the skew
 // falls.
 pub spec fn Evidence.has_chance(self, now: Moment, cost: Cost) -> Bool {
