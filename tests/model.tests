@@ -221,6 +221,12 @@ fn Model.moved(self, survivors: [Survivor], at: Int) -> Int {
   at
 }
 
+fn Model.room(self, survivors: [Survivor], at: Int) -> Int {
+  if @calls.any(call => at < call.at) or @wait_ends.any(end => at < end) { return 0 }
+  left = survivors.map(survivor => survivor.quotas[0] - survivor.guess.used(@calls, at, @skew))
+  max(0, left.min() else panic("there's always a survivor"))
+}
+
 fn Model.check_plan(self, learner: Learner, now: Int, cost: Int) {
   combinations = @combinations()
   survivors = @survivors(combinations)
@@ -230,6 +236,9 @@ fn Model.check_plan(self, learner: Learner, now: Int, cost: Int) {
   seconds = List.filled_by(longest_pause + 2 * @skew + 1, n => start + n)
   safe = seconds.filter(at => not @verdicts(survivors, at, cost).has(false))
   expect learner.next_safe_call(Moment.from_seconds(now), cost)?.seconds() == safe.first()
+  for at in [now, start - 1] + seconds {
+    expect learner.room(Moment.from_seconds(at)) == @room(survivors, at)
+  }
 
   sensible = seconds.filter(at => {
     last = @last_refusal() else return true

@@ -148,6 +148,40 @@ test "when answers are slow, it keeps the real limit and uses most of it" {
   expect tally.accepted * 100 >= percent_used * 5 * 3600
 }
 
+// Sends a batch every second, which fills the room. Once in `probe_every`, it asks for one more.
+fn Caller.run_batches(edit self, edit service: Service, time: Duration, probe_every: Int?) -> Int {
+  var delivered = 0
+  for round in 0..time / 1s {
+    @now += 1s
+    room = @learner.room(@now)
+    wants_more = probe_every is some(rounds)
+      and round % rounds == 0
+      and @learner.next_call(@now, room + 1).at == @now
+    size = if wants_more { room + 1 } else { room }
+    if size == 0 { continue }
+
+    is_accepted = service.call(@now, size)
+    expect is_accepted or size > room
+    @learner.report(@now, size, if is_accepted { :accepted } else { :refused })
+    if is_accepted { delivered += size }
+  }
+
+  delivered
+}
+
+test "batches that fill the room are accepted, but only larger ones find the quota" {
+  var hidden = service(20, 10s, each(Kind.sliding, :fixed(0s)))
+  var caller = Caller { learner: Learner.new(lengths) }
+  expect caller.run_batches(edit hidden, 1m, probe_every: none) == 0
+
+  _ = caller.run_batches(edit hidden, 1h, probe_every: 3)
+  expect caller.has_found(hidden) and caller.learner.restarts == 0
+  expect caller.run_batches(edit hidden, 10m, probe_every: none) == 20 * 60
+
+  hidden.quota = 50
+  expect caller.run_batches(edit hidden, 10m, probe_every: none) == 20 * 60
+}
+
 // A service with several limits accepts a call if they all have room, and counts it against each.
 fn call_all(edit limits: [Service], now: Moment) -> Bool {
   for edit limit in limits {
