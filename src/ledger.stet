@@ -136,7 +136,8 @@ pub fn Ledger.worst_load(self, window: Window, now: Moment) -> Total {
   proved require @is_current(now) and window.length <= @horizon
   claim result == worst_load_of(@history, window, now, @skew) and result <= @spent
 
-  first = @entries.partition_point(entry => window.latest_expiry(entry.at, @skew) <= now.micros())
+  start = window.earliest_start(now, @skew)
+  first = @entries.partition_point(entry => entry.at.micros() < start)
 
   // The search stops between the last call that has expired and the first that hasn't.
   prove first == 0 or not window.may_count(@entries[first - 1].at, now, @skew)

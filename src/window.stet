@@ -70,6 +70,20 @@ internal fn Window.start(self, now: Moment) -> Int {
   }
 }
 
+// Returns the earliest that the start could be, if the service's clock is up to `skew` ahead of
+// ours or behind it.
+internal fn Window.earliest_start(self, now: Moment, skew: Skew) -> Int {
+  claim every earlier: Moment {
+    if earlier <= now {
+      @may_count(earlier, now, skew) == (earlier.micros() >= result)
+    }
+  }
+
+  :fixed(offset) = @kind else return @start(now)
+  behind = now.micros() - skew.micros()
+  behind - (behind - offset.micros()).floor_mod(@length.micros()) - skew.micros()
+}
+
 // Returns the time at which a call that was accepted at `at` stops counting. It's in microseconds,
 // since it may lie beyond the last Moment.
 internal fn Window.expiry(self, at: Moment) -> Int {

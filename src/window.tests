@@ -22,6 +22,19 @@ test start {
   :fixed(3s), 2s        => -7s
 }
 
+fn earliest_start(kind: Kind, now: Duration, skew: Skew) -> Duration {
+  Window { length: 10s, kind }.earliest_start(Moment.epoch() + now, skew) * 1us
+}
+
+test earliest_start {
+  :sliding, 12s, 1s         => 2_000_001us
+  :fixed(0s), 10s, 0s       => 10s
+  :fixed(0s), 11s - 1us, 1s => -1s
+  :fixed(0s), 11s, 1s       => 9s
+  :fixed(3s), 2s, 1s        => -8s
+  :fixed(0s), 55s, 25s      => 5s
+}
+
 fn latest_expiry(kind: Kind, at: Duration, skew: Skew) -> Duration {
   Window { length: 10s, kind }.latest_expiry(Moment.epoch() + at, skew) * 1us
 }
