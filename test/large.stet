@@ -1,5 +1,5 @@
-// Paces three million calls against a quota of a million a day. A call that took time in proportion
-// to the calls in its window would make this run for hours.
+// Paces three million calls against a quota of a million a day, and asks for the room before each.
+// A call that took time in proportion to the calls in its window would make this run for hours.
 import ratelearner { Learner }
 
 const quota = 1_000_000
@@ -8,7 +8,9 @@ fn main() -> u8 {
   var learner = Learner.new([1s, 1m, 1h, 24h])
   var now = Moment.epoch(), day = now, used = 0, accepted = 0, refused = 0
   while accepted < 3 * quota {
-    now = learner.next_call(now + 1ms).at
+    plan = learner.next_call(now + 1ms)
+    now = plan.at
+    if (learner.room(now) == 0) != plan.is_probe { panic("the room and the plan disagree") }
     if now >= day + 24h {
       day = now.round_down(24h)
       used = 0

@@ -16,11 +16,12 @@ fn finds_offset(most_limits: LimitCount) -> Bool {
   learner.report(day_begins - 1s, 1, :refused)
   learner.report(day_begins, 1, :accepted)
   survivors = learner.survivors().map(survivor => "{survivor}")
+  room = learner.room(day_begins)
   elapsed = Clock.monotonic() - began
   Console.print("{survivors} in {elapsed}")
 
   // It takes well under a second, so the limit leaves room for a slow machine.
-  survivors == ["2 per fixed 86400s offset by 27673s"] and elapsed < 10s
+  survivors == ["2 per fixed 86400s offset by 27673s"] and room == 1 and elapsed < 10s
 }
 
 // One limit explains these calls, so allowing three mustn't make it try every three windows.

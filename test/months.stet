@@ -40,7 +40,9 @@ fn main() -> u8 {
 
   var now = Moment.epoch(), rng = random.new(1), refused = 0
   while now < Moment.epoch() + 60 * 24h {
-    sent = learner.next_call(now).at
+    plan = learner.next_call(now)
+    sent = plan.at
+    if (learner.room(sent) == 0) != plan.is_probe { panic("the room and the plan disagree") }
     arrived = sent + rng.between(10, 40) * 1ms
     is_accepted = call(edit limits, arrived)
     now = arrived + rng.between(10, 40) * 1ms
