@@ -1,7 +1,7 @@
 // Laws that tie several of the Learner's calls together, as a user would make them. This file is
 // only here for its proofs, and the package's users can't import it.
 
-import ./ratelearner { Cost, Learner, Quota, Window }
+import ./ratelearner { Cost, Learner, Plan, Quota, Window }
 import ./src/combination { all_have_room }
 import ./src/evidence
 import ./src/ledger {
@@ -221,6 +221,63 @@ pub proof fn safe_call_is_within_each_limit(
       learner.clock_skew(),
     )
   }
+}
+
+// The room is the least that any of the listed survivors has left, and is never less than 0.
+pub proof fn room_is_least_left(learner: Learner, now: Moment) {
+  spec room = learner.room(now)
+  spec left = learner.survivors().map(survivor => {
+    survivor.lower
+      - ledger.worst_load_of(learner.history(), survivor.window, now, learner.clock_skew())
+  })
+
+  claim if learner.may_call(now) {
+    every amount in left { room <= max(amount, 0) }
+      and any amount in left { room == max(amount, 0) }
+  } else {
+    room == 0
+  }
+}
+
+// Until a call is accepted, the quota could be 0.
+pub proof fn no_room_before_an_acceptance(learner: Learner, now: Moment) {
+  require every call in learner.history() { not call.is_accepted }
+  claim learner.room(now) == 0
+
+  prove learner.could_be_real(learner.survivors()[0].window, 0)
+
+  room_is_least_left(learner, now)
+}
+
+// A call is planned at once, and not as a probe, just if it's within the room.
+pub proof fn room_agrees_with_plans(learner: Learner, now: Moment, cost: Cost) {
+  spec is_within = cost <= learner.room(now)
+
+  claim is_within == (learner.next_call(now, cost) == Plan { at: now, is_probe: false })
+  claim is_within == (learner.next_safe_call(now, cost) == now)
+}
+
+// So no limit of a surviving combination refuses a call that's within the room, even if it's made
+// late.
+pub proof fn call_within_room_is_accepted(
+  learner: Learner,
+  now: Moment,
+  cost: Cost,
+  made_at: Moment,
+  window: Window,
+  quota: Quota,
+  seen: [Call],
+  seen_at: Moment,
+) {
+  require learner.knowledge().can_survive_with(window, quota)
+  require is_within_skew(learner.history(), made_at, seen, seen_at, window, learner.clock_skew())
+
+  claim if cost <= learner.room(now) and made_at >= now {
+    load_of(seen, window, seen_at) + cost <= quota
+  }
+
+  room_agrees_with_plans(learner, now, cost)
+  safe_call_is_within_each_limit(learner, now, cost, made_at, window, quota, seen, seen_at)
 }
 
 // At any time that the learner passes over, some service could refuse the call: one that has a

@@ -451,6 +451,15 @@ pub fn Learner.next_safe_call(self, now: Moment, cost: Cost = 1) -> Moment? {
 //
 // A call within the room is never a probe, so plan a larger one now and then to learn the quota.
 pub fn Learner.room(self, now: Moment) -> Int {
+  claim result >= 0
+
+  // The costs that are within it are just those that are safe, and only when a call may be made.
+  claim every cost: Cost {
+    (cost <= result) == (@may_call(now) and @is_safe_despite_skew(now, cost))
+  }
+
+  claim if @is_waiting(now) { result == 0 }
+
   if now < @first_allowed(now) { 0 } else { @evidence.room(now) }
 }
 

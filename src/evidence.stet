@@ -342,6 +342,8 @@ pub fn Evidence.first_safe(self, start: Moment, cost: Cost) -> Moment? {
 // Returns the most that a call can cost and be safe at `now`, or 0 if none would be.
 pub fn Evidence.room(self, now: Moment) -> Int {
   proved require @ledger.is_current(now)
+  claim result >= 0
+  claim every cost: Cost { (cost <= result) == @is_safe_despite_skew(now, cost) }
 
   var room = Int.max_value()
   for i, candidate in @candidates {
