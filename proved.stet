@@ -245,8 +245,6 @@ pub proof fn no_room_before_an_acceptance(learner: Learner, now: Moment) {
   claim learner.room(now) == 0
 
   prove learner.could_be_real(learner.survivors()[0].window, 0)
-
-  room_is_least_left(learner, now)
 }
 
 // A call is planned at once, and not as a probe, just if it's within the room.
@@ -276,7 +274,6 @@ pub proof fn call_within_room_is_accepted(
     load_of(seen, window, seen_at) + cost <= quota
   }
 
-  room_agrees_with_plans(learner, now, cost)
   safe_call_is_within_each_limit(learner, now, cost, made_at, window, quota, seen, seen_at)
 }
 

@@ -139,8 +139,10 @@ pub fn Ledger.worst_load(self, window: Window, now: Moment) -> Total {
   start = window.earliest_start(now, @skew)
   first = @entries.partition_point(entry => entry.at.micros() < start)
 
-  // The search stops between the last call that has expired and the first that hasn't.
+  // The search stops after the last call that has expired.
   prove first == 0 or not window.may_count(@entries[first - 1].at, now, @skew)
+
+  // And it stops at the first that hasn't.
   prove first == @entries.size or window.may_count(@entries[first].at, now, @skew)
   proof load_at_cut(self, window, now, first)
   @spent_from(first)

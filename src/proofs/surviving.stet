@@ -49,6 +49,7 @@ proof fn fit_is_found(known: Knowledge, windows: List<Window>, quotas: List<Int>
     }
   }
 
+  // Each pick is the position of one of the windows.
   prove every k, i in picks {
     0 <= i < known.candidates.size and known.candidates[i].window == windows[k]
   }
@@ -56,6 +57,7 @@ proof fn fit_is_found(known: Knowledge, windows: List<Window>, quotas: List<Int>
   prove is_choice(picks, known.candidates, known.combiner.most_limits)
   prove windows_at(picks, known.candidates) == windows
   if windows.size == 1 {
+    // A combination of one window explains just what that window does.
     one_window(windows, quotas, known.calls, known.first, known.skew)
 
     // A single limit's own bounds are exact.
