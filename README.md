@@ -3,8 +3,8 @@ A Stet package for calling a service that refuses excess calls without saying wh
 You list plausible window lengths, and report how each call went. For each length, as a fixed and as
 a sliding window, the learner keeps bounds on the quota and drops the candidates that the evidence
 contradicts. It tells you when to make the next call, probes now and then, and starts over when
-nothing fits. It can also learn [several limits](#several-limits) at once. It never reads the clock,
-sleeps or makes a call itself.
+nothing fits. It can also [size a batch](#sizing-a-batch), and learn
+[several limits](#several-limits) at once. It never reads the clock, sleeps or makes a call itself.
 
 Add it with `stet add PATH_TO_THIS_FOLDER local/ratelearner`, and then:
 
@@ -41,6 +41,7 @@ demo/main.stet is a whole program, which finds a pretend service's limit in abou
 | `Learner.new(lengths, options)` | Starts with no evidence. It fails if there's no length, or a length or an option is out of range. |
 | `next_call(now, cost)` | Returns the earliest sensible time `at`, and `is_probe` if the call isn't known to be safe. |
 | `next_safe_call(now, cost)` | Returns the earliest safe time, for a call that mustn't be a probe, or none if there isn't one. |
+| `room(now)` | Returns the most that a call made at `now` can cost and still be safe, or 0 if none can be made safely then. |
 | `report(at, cost, outcome, wait, sent)` | Takes `:accepted`, `:refused` or `:unrelated_error`, with the time of the answer, any Retry-After, and the time of sending, which is otherwise taken to be `at`. It fails on an acceptance or a refusal that was sent after its own answer or before the last one's, or if its cost and that of every call ever accepted would overflow an Int. |
 | `combinations()` | Lists the surviving combinations, each with its `limits`, shortest first. While one limit explains everything, each has just one. |
 | `survivors()` | Lists each window that's in a surviving combination, with its `window`, and the `lower` and `upper` bounds of the quotas that it can have in any of them. |
@@ -52,6 +53,41 @@ demo/main.stet is a whole program, which finds a pretend service's limit in abou
 | `clock_skew` | `0s` | How far the service's clock may be from yours. Both learning and pacing allow for a fixed window that ends that much sooner or later. |
 | `shortest_pause`, `longest_pause` | `1s`, `10m` | How long probes stop after a refusal. |
 | `most_limits` | `1` | The most limits that the service may have at once: 1, 2 or 3. Its type allows no other number, so check one from outside with `LimitCount.of(n)`. |
+
+## Sizing a batch
+If your service charges for each item, ask for the *room*, and send that many at once. Here
+`send_batch` is your own call, like `call_service` above.
+
+```stet
+var items_left = 1000
+while items_left > 0 {
+  var sent = Clock.now()
+  var size = min(learner.room(sent), items_left)
+
+  // With no room, plan a call that goes beyond it. That waits for room, or is a probe.
+  if size == 0 {
+    size = 1
+    plan = learner.next_call(sent, size)
+    if clock.sleep_until(plan.at) is not :woke { fail Interrupted {} }
+    sent = max(Clock.now(), plan.at)
+  }
+
+  (outcome, wait) = send_batch(size)
+  learner.report(max(Clock.now(), sent), size, outcome, wait, sent)
+  if outcome is :accepted { items_left -= size }
+}
+```
+
+**A caller who never goes beyond the room never probes,** so you have to plan a larger call now and
+then with `next_call` to learn the quota. Otherwise the room never grows, and it starts at 0. The
+loop above does that whenever the room runs out.
+
+The room is the least that any survivor's lower bound has left, after the accepted calls that may
+still count against it, allowing for `clock_skew`. It's 0 before any acceptance, during a wait that
+the service asked for, and at a time before the answer of the last acceptance or refusal. The pause
+after a refusal doesn't lower it. Asking can't fail and reserves nothing, so ask again after each
+report. It takes about as long as `next_safe_call`: with four lengths and one offset, 0.1 µs with
+ten recent calls and 0.6 µs with a million.
 
 ## Several limits
 For a service that may allow, say, 5 calls a second and also 100 a minute:
@@ -204,6 +240,13 @@ sooner or later.
   than `longest_pause` and twice the skew after it, except for a wait or a clock that's behind the
   reports.
 
+**The room**
+- It's just what [Sizing a batch](#sizing-a-batch) defines it to be, and it's 0 in the three cases
+  that are listed there.
+- A cost is within the room just if `next_call` would plan it for that very time, and not as a
+  probe. So a call that costs from 1 up to the room is safe, even if it's made late, so long as no
+  other is made first. A service accepts it on the same terms as any other safe call.
+
 ## Where the proofs stop
 - They're about the calls as you reported them. If you give no sending time, they assume that the
   call was judged just as it was answered.
@@ -221,6 +264,7 @@ sooner or later.
   definitions of the windows. The figures in this file were only measured.
 - That the default with no skew answers as it did before there was `most_limits`, and that the
   option changes nothing while one limit is enough.
+- That a caller who sizes batches by the room, with a larger one now and then, finds the quota.
 - The defaults, the order of the survivors, which error a failure gives, and all the messages.
 - Memory and speed. It's proved that each recorded call either halves the list of calls or finds its
   newer half still recent, but what that costs was only measured, with the scripts in test/.
