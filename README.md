@@ -79,8 +79,8 @@ while items_left > 0 {
 ```
 
 **A caller who never goes beyond the room never probes,** so you have to plan a larger call now and
-then with `next_call` to learn the quota. Otherwise the room never grows, and it starts at 0. The
-loop above does that whenever the room runs out.
+then with `next_call` to learn the quota. The loop above does that whenever the room runs out.
+Without it, the lower bounds would stay at 0, and so would the room.
 
 The room is the least that any survivor's lower bound has left, after the accepted calls that may
 still count against it, allowing for `clock_skew`. It's 0 before any acceptance, during a wait that
