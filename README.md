@@ -203,20 +203,25 @@ over, and only probes were refused.
   884,736 combinations, and took 190 MB and 1.8 ms a call. List only the offsets that you need.
 
 ## What's proved
-A *retained* call is an acceptance or a refusal since the learner last started over. A quota
-*explains* it if some timing of that call and the earlier ones gives its result. A call is *safe* if
-it's within every survivor's lower bound, even when each fixed window may end up to `clock_skew`
-sooner or later.
+- A quota *explains* an acceptance or a refusal if some timing of that call and the earlier ones
+  gives that result. One timing needn't serve all the results.
+- A combination is *allowed* if it has up to `most_limits` listed windows, all of different lengths.
+  It *fits* if some quotas explain every result since the learner last started over.
+- A call is *safe* if its cost, added to the accepted calls that may still count, is within every
+  survivor's lower bound. That allows for each fixed window ending up to `clock_skew` sooner or
+  later.
+
+What's said here about a real service rests on [three assumptions](#where-the-proofs-stop).
 
 **Learning**
 - There's always a surviving combination. The list has just the allowed ones that fit with the
   fewest windows, each once. Each limit's bounds hold exactly the quotas that it can have in that
-  combination. So the refusals that aren't kept change no answer.
+  combination, even though the learner doesn't store every call.
 - The survivors are the windows of those combinations, each once, and each is one that you listed. A
   survivor's bounds hold exactly the quotas that it can have in any of them.
-- If a service's limits are an allowed combination, its clock is within `clock_skew` of yours, and
-  it judged each call between the two times that you reported, the learner never starts over. That
-  combination survives, unless one with fewer windows fits. A single limit is never ruled out.
+- If a service's limits are an allowed combination and don't change, the learner never starts over.
+  That combination survives, unless one with fewer windows fits. So if the service has just one
+  limit, that's never ruled out.
 - An unrelated error, or a report that fails, changes nothing but the wait.
 - The learner starts over exactly when no allowed combination fits. It then goes back to single
   limits, and still counts the earlier calls.
@@ -225,20 +230,19 @@ sooner or later.
 - No call is planned before the end of any wait that was reported, even by a report that failed.
 - A call that isn't marked as a probe is safe, even if it's made late, so long as no other is made
   first. So is one that's made at or after the time from `next_safe_call`.
-- A service accepts such a call if its limits are a surviving combination, with quotas within the
-  bounds, and its clock is within `clock_skew` of yours, however long this call and the earlier ones
-  take.
-- If its limits are any allowed combination, with its clock and your times as above, at most one
-  such call is refused for each limit beyond the first.
-- No safe time is passed over, except for a wait or a clock that's behind the reports, and no safe
-  call is marked as a probe. So `clock_skew` holds a call no longer than it has to: at any other
-  time that's passed over, a service with some survivor's window and lower bound, and a clock within
-  the skew, could have refused it.
+- A service accepts a safe call if its limits are a surviving combination, with quotas within the
+  bounds, however long this call and the earlier ones take.
+- If its limits are any allowed combination and don't change, at most one safe call is refused for
+  each limit beyond the first.
+- A safe call is never marked as a probe, and is held back only by a wait, or while your clock is
+  behind the reports. At any other time when a call is held, some survivor could have refused it.
+  That allows for a service's clock that jumps about within the skew, so if it's steady, you may
+  wait longer than you need to.
 - A probe comes just when it's due, and the pause doubles, is moved and is reset as
   [Probes](#probes) says.
-- A probe is at least `shortest_pause` after the last refusal. `next_call` holds no call for more
-  than `longest_pause` and twice the skew after it, except for a wait or a clock that's behind the
-  reports.
+- A probe is at least `shortest_pause` after the last refusal. `next_call` holds no call beyond
+  `longest_pause` plus twice the skew after that refusal, except for a wait, or while your clock is
+  behind the reports.
 
 **The room**
 - It's just what [Sizing a batch](#sizing-a-batch) defines it to be, and it's 0 in the three cases
@@ -248,15 +252,22 @@ sooner or later.
   other is made first. A service accepts it on the same terms as any other safe call.
 
 ## Where the proofs stop
-- They're about the calls as you reported them. If you give no sending time, they assume that the
-  call was judged just as it was answered.
-- With a fixed window, the service's clock may be off by a different amount at each call. With a
-  sliding one it has to be off by the same amount.
-- They take `Window.counts` in src/window.stet as the meaning of a fixed and a sliding window.
-- A wait or a pause that would outlast the last `Moment`, in the year 20237, ends there, and so
-  does the service's clock.
+They assume three things about a real service. If one is false, the real limit may be ruled out, and
+safe calls may be refused.
+1. **Its quota is used by just the calls that this learner has recorded as accepted.** That's false
+   if another client or an earlier run of your program has used some. It's also false if a call was
+   charged, but you reported it as an unrelated error, as after a timeout, or its report failed.
+2. **It judged each call between the two times that you reported.** If you give no sending time,
+   that means just as it was answered.
+3. **Its clock is within `clock_skew` of yours.** With a fixed window, it may be off by a different
+   amount at each call. With a sliding one it has to be off by the same amount.
+
+Also:
+- The proofs take `Window.counts` in src/window.stet as the meaning of a fixed and a sliding window.
+- A wait or a pause that would outlast the last `Moment`, in the year 20237, ends there.
 - Every index and sum is proved to be in range, except that overflow of `restarts` is checked at run
-  time. So is a cost of less than 1, unless your own code rules it out.
+  time. Passing a cost of less than 1, such as a room of 0, is a panic. So is a `most_limits` other
+  than 1, 2 or 3.
 
 ## What's only tested
 - That the learner finds a service's limits, uses nearly all of its quota, is seldom refused and
@@ -264,8 +275,9 @@ sooner or later.
   definitions of the windows. The figures in this file were only measured.
 - That the default with no skew answers as it did before there was `most_limits`, and that the
   option changes nothing while one limit is enough.
-- That a caller who sizes batches by the room, with a larger one now and then, finds the quota.
+- That a caller who fills the room, and now and then sends one item more, finds a quota of 20. The
+  loop in [Sizing a batch](#sizing-a-batch) isn't that caller, and isn't tested. It may never send
+  more than one item at a time (see REVIEWS.md).
 - The defaults, the order of the survivors, which error a failure gives, and all the messages.
-- Memory and speed. It's proved that each recorded call either halves the list of calls or finds its
-  newer half still recent, but what that costs was only measured, with the scripts in test/.
-  That a settled learner keeps no more refusals is only tested.
+- Memory and speed, which the scripts in test/ measure. It's proved that old calls are dropped, but
+  only tested that a settled learner's stored refusals don't pile up.
