@@ -65,3 +65,68 @@ All of it was from a separate project that imports the package.
 
 On the open question in NOTES.md: the room is 0 during a wait, and comes back just as the wait ends.
 I read SPEC.md the same way.
+
+## 2027-01-06, at c53add3
+I found two more bugs. In each, the learner paces at half the quota or less for a day or more,
+without warning, though the real limits are listed and every call is reported properly. Neither
+breaks a claim, since no claim says that probing ever learns anything. The two bugs above are still
+open.
+
+### What I tried
+The last review checked the learner's answers, so I looked at what a caller gets from them over time.
+It was from a separate project, with simulated services and a caller who always has more to send.
+- 84 four-day runs with one to three limits, windows of up to a day and mixed costs, with and without
+  Retry-After. None started over, and none had more safe calls refused than README.md allows.
+- 1,500 four-hour runs with drawn quotas and answers of 4 ms to 4 s, each against a learner that was
+  given only the right length. All but five sent at least 97% as much. The worst led to bug 1.
+- 960 six-hour runs with one to three limits, after a cut, a raise, a stray refusal or 30 idle hours.
+  All but two sent at least 90% as much as a new learner. Those two led to bug 2.
+- Three months of three limits, 24 offsets and costs of 1 to 20,000. It got no slower.
+- Token buckets, windows that begin at the first call, and two clients on one quota. Each used at
+  least 99% of the quota, though a bucket refused up to 27% of the calls.
+- The demo, and `stet prove deps` in the user's project. Both work.
+
+### Bugs
+**1. With half-second answers and Retry-After, it settles at 44% of the quota.**
+- *Input:* README.md's first learner (`[1s, 1m, 1h]`, a skew of 50ms), planning and reporting as its
+  loop does. The service allows 100 per sliding minute and answers in 550 ms. Each refusal has a true
+  Retry-After, rounded up to a second, which is passed as the wait.
+- *Right answer:* about 142,700 calls a day. README.md says that delay costs a sliding window about
+  one answer's time in each length, which is 1% here. The same caller gets that many if it ignores
+  Retry-After, or doesn't list `1s`. The waits themselves come to under three minutes a day.
+- *What it did:* 64,929 calls were accepted on the first day, and 63,777 on the tenth. It never
+  started over, and "1 per sliding 1s" still survived beside "100 per sliding 60s". SPEC.md does
+  ask for pacing under every survivor, but ten days of probes never told those two apart.
+- *Nearby,* in ten runs of ten hours each: answers of 500 to 600 ms used 46%, with or without the
+  skew, and 150 a minute with answers of 340 to 400 ms used 63%. Answers of 400 to 700 ms, or a fixed
+  minute, used at least 98%. Fast answers do it too, with a skew of 1s and `10s` also listed: against
+  1,000 per sliding minute, seven runs used 12%, and against 100, one used 28%. README.md says that
+  100 a minute lost under 1% to that skew, as it did in every run without Retry-After.
+
+**2. With two fixed limits, a raised quota can go unnoticed for more than a day.**
+- *Input:* the learner under "Several limits" (`[1s, 10s, 1m, 1h]`, a skew of 50ms, `most_limits: 2`).
+  The service allows 5 per fixed second and 100 per fixed minute. It judges each call 25 ms after
+  it's sent, and answers at 50 ms, with no waits. Start at `Moment.from_seconds(1_800_000_000)`,
+  and 24 hours later raise the 100 to 200.
+- *Right answer:* it's noticed within a probe or a few. README.md says that the probe every ten
+  minutes "is how a raised quota is noticed". The same raise at 72 hours took 9 minutes, and with only
+  the minute's limit, each of 120 raises took at most 10.
+- *What it did:* it kept to 100 a minute for 26 h 39 min, while 159 probes in a row were refused.
+- *Nearby:* with answers of 20 to 80 ms, I tried the raise on each of 30 days. On ten of them it took
+  over nine hours, and at worst 37. With Retry-After the worst was 43 hours. With two sliding limits
+  the worst was 21 minutes, or 4.5 hours with Retry-After.
+
+### Known gaps that could hurt a user, for the owner to decide
+1. **A call that's larger than the whole quota holds up the rest.** It's planned as a probe, up to
+   ten minutes away, and its `Plan` looks like any other probe's. Against 1,000 per sliding minute,
+   I sent calls of cost 10 in order, but every 200th cost 2,000 and was dropped once refused. That
+   used 21% of the quota, and with every 20th, 2%. Should a plan say that no survivor allows the call?
+2. **A service that counts refused calls can lock the caller out for good.** NOTES.md assumes that
+   it doesn't. Against 5 per sliding hour, the six probes an hour kept the window full, and 5 calls
+   of a possible 240 were accepted in two days. Against 100 a minute it used 70%, with 1,400 restarts.
+3. **A clock that drifts rules out a long sliding window.** Against 1,000 per sliding hour, with the
+   caller's clock 20 parts in a million fast, four days had 94 restarts and 47 refused safe calls. It
+   still used 96% of the quota. No option allows for this, since the skew is only for fixed windows.
+4. **Many lengths are slow with three limits,** though README.md only warns of offsets there. With
+   1 to 60 seconds, 1 to 60 minutes and one offset, against a token bucket, a call took up to 29 ms
+   on average and 0.54 s at worst. With one limit the average was 18 µs.
