@@ -1,10 +1,7 @@
 # Notes
 
 ## Open questions about the spec
-- Should a wait that the service asked for lower the room? The ticket's formula doesn't mention
-  waits, but the room is what I can send straight away, and SPEC.md says that a wait is always
-  honored (rule 3). So the room is 0 until the wait is over, and from then on it's as the formula
-  says.
+None.
 
 ## Rules that must always hold
 1. The surviving combinations are exactly those that fit with the fewest windows. Their bounds hold
@@ -76,5 +73,5 @@
 - A call that costs more than every upper bound isn't rejected. It's planned as a probe.
 - The room at a time is the least that any survivor's lower bound has left, after the accepted calls
   that may still count against it, allowing for the skew as pacing does. It's never less than 0.
-- The room is 0 before any acceptance, and at a time before the answer of the last acceptance or
-  refusal. The pause after a refusal doesn't lower it.
+- The room is 0 before any acceptance, during a wait, and at a time before the answer of the last
+  acceptance or refusal. The pause after a refusal doesn't lower it.
