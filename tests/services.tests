@@ -1,43 +1,10 @@
 // Lets the learner pace a caller of simulated services, and checks what the caller gets.
 import random
-import ratelearner { Kind, Learner, LimitCount, Options, Plan, Window }
+import ratelearner { Kind, Learner, LimitCount, Options }
+import ./simulated { Service, Tally, call_all, service }
 
 const lengths = [1s, 10s, 1m]
 const start = Moment.from_seconds(1_800_000_017)
-
-type Service { window: Window, quota: Int, charges: Deque<(Moment, Int)> = Deque(), used: Int = 0 }
-
-fn Service.has_room(edit self, now: Moment, cost: Int) -> Bool {
-  first_counted = match @window.kind {
-    :sliding => now - @window.length + 1us
-    :fixed(offset) => (now - offset).round_down(@window.length) + offset
-  }
-
-  while @charges.first() is some((at, charge)) and at < first_counted {
-    @used -= charge
-    @charges.pop_front()
-  }
-
-  @used + cost <= @quota
-}
-
-fn Service.call(edit self, now: Moment, cost: Int) -> Bool {
-  if not @has_room(now, cost) { return false }
-  @charges.push_back((now, cost))
-  @used += cost
-  true
-}
-
-fn service(quota: Int, length: Duration, kind: Kind) -> Service {
-  Service { window: Window { length, kind }, quota }
-}
-
-data Tally { accepted: Int = 0, refused: Int = 0, refused_safe_calls: Int = 0 }
-
-fn Tally.add(edit self, plan: Plan, is_accepted: Bool) {
-  if is_accepted { @accepted += 1 } else { @refused += 1 }
-  if not is_accepted and not plan.is_probe { @refused_safe_calls += 1 }
-}
 
 type Caller { learner: Learner, now: Moment = start }
 
@@ -180,16 +147,6 @@ test "batches that fill the room are accepted, but only larger ones find the quo
 
   hidden.quota = 50
   expect caller.run_batches(edit hidden, 10m, probe_every: none) == 20 * 60
-}
-
-// A service with several limits accepts a call if they all have room, and counts it against each.
-fn call_all(edit limits: [Service], now: Moment) -> Bool {
-  for edit limit in limits {
-    if not limit.has_room(now, 1) { return false }
-  }
-
-  for edit limit in limits { expect limit.call(now, 1) }
-  true
 }
 
 fn caller_of_several(most_limits: LimitCount) -> Caller {

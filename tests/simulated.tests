@@ -1,0 +1,51 @@
+// A simulated service, for the tests in which the learner paces a caller.
+import ratelearner { Kind, Plan, Window }
+
+pub data Service {
+  window: Window,
+  quota: Int,
+  charges: Deque<(Moment, Int)> = Deque(),
+  used: Int = 0,
+}
+
+fn Service.has_room(edit self, now: Moment, cost: Int) -> Bool {
+  first_counted = match @window.kind {
+    :sliding => now - @window.length + 1us
+    :fixed(offset) => (now - offset).round_down(@window.length) + offset
+  }
+
+  while @charges.first() is some((at, charge)) and at < first_counted {
+    @used -= charge
+    @charges.pop_front()
+  }
+
+  @used + cost <= @quota
+}
+
+pub fn Service.call(edit self, now: Moment, cost: Int) -> Bool {
+  if not @has_room(now, cost) { return false }
+  @charges.push_back((now, cost))
+  @used += cost
+  true
+}
+
+pub fn service(quota: Int, length: Duration, kind: Kind) -> Service {
+  Service { window: Window { length, kind }, quota }
+}
+
+pub data Tally { accepted: Int = 0, refused: Int = 0, refused_safe_calls: Int = 0 }
+
+pub fn Tally.add(edit self, plan: Plan, is_accepted: Bool) {
+  if is_accepted { @accepted += 1 } else { @refused += 1 }
+  if not is_accepted and not plan.is_probe { @refused_safe_calls += 1 }
+}
+
+// A service with several limits accepts a call if they all have room, and counts it against each.
+pub fn call_all(edit limits: [Service], now: Moment) -> Bool {
+  for edit limit in limits {
+    if not limit.has_room(now, 1) { return false }
+  }
+
+  for edit limit in limits { expect limit.call(now, 1) }
+  true
+}
