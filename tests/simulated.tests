@@ -29,6 +29,18 @@ pub fn Service.call(edit self, now: Moment, cost: Int) -> Bool {
   true
 }
 
+// Returns how long it is until a call that costs 1 would fit.
+pub fn Service.time_to_room(edit self, now: Moment) -> Duration {
+  if @has_room(now, 1) { return 0s }
+  (at, _) = @charges[@charges.size - @quota]
+  began = match @window.kind {
+    :sliding => at
+    :fixed(offset) => (at - offset).round_down(@window.length) + offset
+  }
+
+  began + @window.length - now
+}
+
 pub fn service(quota: Int, length: Duration, kind: Kind) -> Service {
   Service { window: Window { length, kind }, quota }
 }

@@ -1,0 +1,64 @@
+// Checks what a caller gets over hours and days, if it always has another call to make.
+import random
+import ratelearner { Learner, Options }
+import ./simulated { Service, Tally, call_all, service }
+
+// Each answer takes from `fastest` to `slowest`, and the call is judged halfway through.
+data Run {
+  learner: Learner,
+  limits: List<Service>,
+  fastest: Duration,
+  slowest: Duration,
+  has_retry_after: Bool,
+  rng: random.Rng = random.new(1),
+  now: Moment = Moment.from_seconds(1_800_000_000),
+}
+
+// Sends each call when it's planned, and reports both times.
+fn Run.call_for(edit self, time: Duration) -> Tally {
+  end = @now + time
+  var tally = Tally {}
+  loop {
+    plan = @learner.next_call(@now)
+    if plan.at >= end { break }
+    half = @rng.between(@fastest.micros(), @slowest.micros()) * 1us / 2
+    var wait = 0s
+    if @has_retry_after {
+      for edit limit in @limits { wait = max(wait, limit.time_to_room(plan.at + half)) }
+    }
+
+    is_accepted = call_all(edit @limits, plan.at + half)
+    retry_after = wait.micros().ceil_div(1_000_000) * 1s
+    @now = plan.at + half * 2
+    @learner.report(@now, 1, if is_accepted { :accepted } else { :refused }, retry_after, plan.at)
+    tally.add(plan, is_accepted)
+  }
+
+  @now = max(@now, end)
+  tally
+}
+
+fn sliding_minute(quota: Int, fastest: Duration, slowest: Duration, has_retry_after: Bool) -> Run {
+  learner = Learner.new([1s, 1m, 1h], Options { clock_skew: 50ms })
+  Run { learner, limits: [service(quota, 1m, :sliding)], fastest, slowest, has_retry_after }
+}
+
+// No two of these calls are known to have shared a second, so 1 per second explains them all.
+test "with half-second answers it uses the quota, whether or not it's told how long to wait" {
+  var run = sliding_minute(100, 550ms, 550ms, has_retry_after: each(true, false))
+  for _ in 0..2 {
+    day = run.call_for(24h)
+    expect day.accepted >= 129_600
+    expect day.refused <= 200 and day.refused_safe_calls == 0
+  }
+
+  expect run.learner.restarts == 0
+  expect "{run.learner.survivors()}" == "[100 per sliding 60s]"
+}
+
+test "it uses the quota when slow answers vary a little" {
+  (quota, fastest, slowest) = each((100, 500ms, 600ms), (150, 340ms, 400ms))
+  var run = sliding_minute(quota, fastest, slowest, has_retry_after: true)
+  run.rng = random.new(each(1, 2, 3))
+  expect run.call_for(10h).accepted * 100 >= 90 * quota * 600
+}
