@@ -1,6 +1,6 @@
 // Checks what a caller gets over hours and days, if it always has another call to make.
 import random
-import ratelearner { Learner, Options }
+import ratelearner { Kind, Learner, Options }
 import ./simulated { Service, Tally, call_all, service }
 
 // Each answer takes from `fastest` to `slowest`, and the call is judged halfway through.
@@ -61,4 +61,31 @@ test "it uses the quota when slow answers vary a little" {
   var run = sliding_minute(quota, fastest, slowest, has_retry_after: true)
   run.rng = random.new(each(1, 2, 3))
   expect run.call_for(10h).accepted * 100 >= 90 * quota * 600
+}
+
+fn draw_kind(edit rng: random.Rng) -> Kind {
+  if rng.below(2) == 0 { :sliding } else { :fixed(0s) }
+}
+
+// The answers are slow enough that the caller only just fills its quota, which is when a wrong
+// window is hardest to rule out.
+test "listing wrong windows beside the real one costs little of the quota" {
+  var rng = random.new(u64(each(0..40)))
+  quota = rng.between(20, 300)
+  typical = 1m / quota * rng.between(70, 99) / 100
+  spread = typical * rng.below(10) / 100
+  kind = draw_kind(edit rng)
+  options = Options { clock_skew: [0s, 50ms, 500ms, 1s][rng.below(4)] }
+  var run = Run {
+    learner: Learner.new([1s, 10s, 1m, 1h], options),
+    limits: [service(quota, 1m, kind)],
+    fastest: typical - spread,
+    slowest: typical + spread,
+    has_retry_after: rng.below(4) > 0,
+    rng,
+  }
+
+  var informed = Run { ..run, learner: Learner.new([1m], options) }
+  expect run.call_for(3h).accepted * 100 >= 95 * informed.call_for(3h).accepted
+  expect run.call_for(1h).refused <= 7 and run.learner.restarts == 0
 }
