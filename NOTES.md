@@ -26,6 +26,10 @@ None.
 12. A call that costs from 1 up to the room, made at that time, is safe under every survivor.
 13. Asking for the room can't fail, and changes no other answer. It takes about as long as asking for
     the next safe call, however large the quota is.
+14. Probes stay rare: none comes within the shortest pause of a refusal, and a settled learner is
+    refused only about once in each longest pause.
+15. A wrong survivor doesn't set my pace for good. A call that some surviving combination is sure to
+    accept waits only for the shortest pause, unless the last refusal was of such a call too.
 
 ## Other rules
 - A combination is from one to `most_limits` listed windows, all of different lengths. Its quotas
@@ -36,7 +40,7 @@ None.
   The upper bounds needn't all be possible at once, but probes are timed as if they were.
 - Moving on to more windows keeps the evidence and the count of restarts. Starting over goes back to
   single limits.
-- If a probe's wait of one pause or of four ends within `clock_skew` of the end of a surviving fixed
+- If a probe's wait after a refusal ends within `clock_skew` of the end of a surviving fixed
   window that's longer than twice the skew, it lasts until one skew after the latest such end. It's
   moved only once, by the survivors at the time of asking, and may outlast `longest_pause`.
 - The service judged each call at some moment from its sending to its answer, both included. For a

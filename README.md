@@ -153,10 +153,16 @@ combination, however the skew falls. If it's within none, it comes anyway after 
 `longest_pause`), which is how a raised quota is noticed. So a caller who always wants more than the
 quota settles down to one refusal every ten minutes, as long as the learner doesn't start over.
 
-A call within `clock_skew` of the end of a fixed window can't raise that window's lower bound. So if
-the wait of one pause or of four would end there, and the window survives and is longer than twice
-the skew, the wait lasts until one skew after that end. With several such ends it takes the latest,
-and it's moved only once. That may outlast `longest_pause`, and doesn't affect the doubling.
+**Trials.** A probe that's within all the *lower* bounds of some one surviving combination is a
+*trial*. Either it's accepted, or it rules that combination out. So after a refusal it waits only
+for `shortest_pause`, and a wrong survivor doesn't set your pace. But if the refused call was itself
+within a surviving combination's lower bounds, trials wait for one whole pause.
+
+**Ends of windows.** A call within `clock_skew` of the end of a fixed window can't raise that
+window's lower bound. So if one of those waits would end there, and the window survives and is
+longer than twice the skew, the wait lasts until one skew after that end. With several such ends it
+takes the latest, and it's moved only once. That may outlast `longest_pause`, and doesn't affect the
+doubling.
 
 ## Delay and skew
 The service may have judged a call at any moment from its sending to its answer, and for a fixed

@@ -35,7 +35,7 @@ pub data Options {
 
   // After a refusal, probes stop for a while. The pause doubles with each further refusal, and goes
   // back to the shortest when the learner starts over or moves on to more limits, or an acceptance
-  // raises a lower bound.
+  // raises a lower bound. README.md says which probes come sooner or later than that.
   shortest_pause: Duration = 1s,
   longest_pause: Duration = 10m,
 
@@ -309,6 +309,13 @@ pub fn Learner.report(
 
   claim @probing.last_refusal
     == if succeeds and outcome is :refused { some(at) } else { old @probing.last_refusal }
+  claim @probing.was_backed
+    == if succeeds and outcome is :refused {
+      (old self).evidence.is_backed(reported.sent, cost)
+    } else {
+      old @probing.was_backed
+    }
+
   claim @probing.shortest_pause == old @probing.shortest_pause
     and @probing.longest_pause == old @probing.longest_pause
 
@@ -346,6 +353,7 @@ pub fn Learner.report(
   if cost > Int.max_value() - @evidence.ledger.spent { fail :total_cost_too_large }
 
   is_lucky = call.is_accepted and @evidence.would_raise_bound(at, cost)
+  is_unlucky = not call.is_accepted and @evidence.first_backed(call.sent, cost) == call.sent
   limit_count = @evidence.limit_count()
   spec before = @evidence
   spec is_miss = not call.is_accepted and @is_safe_despite_skew(call.sent, cost)
@@ -359,7 +367,7 @@ pub fn Learner.report(
 
   moves_on = @evidence.limit_count() > limit_count
   if starts_over { @restarts += 1 }
-  if not call.is_accepted { @probing.note_refusal(at) }
+  if not call.is_accepted { @probing.note_refusal(at, was_backed: is_unlucky) }
   if is_lucky or starts_over or moves_on { @probing.note_surprise() }
 }
 
@@ -411,10 +419,10 @@ pub fn Learner.next_call(self, now: Moment, cost: Cost = 1) -> Plan {
   }
 
   start = @first_allowed(now)
-  safe = @evidence.first_safe(start, cost)
+  backed = @next_backed_call(start, cost)
 
-  // Most calls are safe before the pause is over, which saves working out a probe's time.
-  if safe is some(at) and at <= @probing.earliest(start) { return Plan { at, is_probe: false } }
+  // Most calls are backed before the pause is over, which saves working out another probe's time.
+  if backed is some(plan) and plan.at <= @probing.earliest(start) { return plan }
 
   probe = @probing.next_probe(
     start,
@@ -422,10 +430,25 @@ pub fn Learner.next_call(self, now: Moment, cost: Cost = 1) -> Plan {
     possible: () => @evidence.first_possible(start, cost),
   )
 
-  if safe is some(at) and at <= probe {
+  if backed is some(plan) and plan.at <= probe { plan } else { Plan { at: probe, is_probe: true } }
+}
+
+// Plans a safe call or a trial, whichever can come first.
+fn Learner.next_backed_call(self, start: Moment, cost: Cost) -> Plan? {
+  proved require @evidence.ledger.is_current(start)
+
+  safe = @evidence.first_safe(start, cost)
+  if safe == start { return Plan { at: start, is_probe: false } }
+
+  var trial = try @evidence.first_backed(start, cost)
+  if @probing.last_refusal is some(last) {
+    trial = max(trial, @evidence.clear_of_ends(last + @probing.trial_pause()))
+  }
+
+  if safe is some(at) and at <= trial {
     Plan { at, is_probe: false }
   } else {
-    Plan { at: probe, is_probe: true }
+    Plan { at: trial, is_probe: true }
   }
 }
 
@@ -533,10 +556,16 @@ pub spec fn Learner.may_call(self, now: Moment) -> Bool {
 }
 
 // Whether a call that isn't safe is worth the risk. That takes one pause after the last refusal if
-// some surviving combination might accept it, and otherwise four. That wait is kept clear of fixed
-// windows' ends.
+// some surviving combination might accept it, and otherwise four. If one is sure to, and none was
+// sure of the refused call, the shortest pause will do. That wait is kept clear of fixed windows'
+// ends.
 pub spec fn Learner.is_probe_due(self, now: Moment, cost: Cost) -> Bool {
   last = @probing.last_refusal else return true
+  if @evidence.is_backed(now, cost) {
+    pause = if @probing.was_backed { @probing.pause } else { @probing.shortest_pause }
+    if now >= @evidence.clear_of_ends(last + pause) { return true }
+  }
+
   pauses = if @evidence.has_chance(now, cost) { 1 } else { 4 }
   now >= @evidence.clear_of_ends(last + min(@probing.pause * pauses, @probing.longest_pause))
 }

@@ -157,6 +157,36 @@ test "each probe comes when the next survivor would allow it" {
   expect learner.next_call(after(80s)) == safe_at(110s)
 }
 
+// One call an hour is allowed, and the hours may begin at any minute. The pause has grown to 8s.
+fn with_an_unknown_offset() -> Learner {
+  var learner = Learner.new([1h], Options { fixed_offsets: List.filled_by(60, n => n * 1m) })
+  learner.report(after(0s), 1, :accepted)
+  for elapsed in [1s, 2s, 4s, 59500ms] { learner.report(after(elapsed), 1, :refused) }
+  learner
+}
+
+test "a probe that some survivor is sure of waits only for the shortest pause" {
+  expect with_an_unknown_offset().next_call(after(0s)) == probe_at(60500ms)
+}
+
+test "it waits for a whole pause if a survivor was just wrong about one" {
+  var learner = with_an_unknown_offset()
+  learner.report(after(119s), 1, :refused)
+  expect learner.next_call(after(0s)) == probe_at(135s)
+}
+
+test "many survivors aren't tried one after another" {
+  var learner = with_an_unknown_offset(), refused = 0
+  loop {
+    plan = learner.next_call(after(0s))
+    if not plan.is_probe { break }
+    learner.report(plan.at, 1, :refused)
+    refused += 1
+  }
+
+  expect refused <= 12
+}
+
 test "a long window that's left by a passing fault doesn't stall the caller" {
   var learner = Learner.new([1s, 1h])
   learner.report(after(0s), 1, :accepted)

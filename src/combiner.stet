@@ -48,6 +48,28 @@ pub fn Combiner.is_picked(self, position: Int) -> Bool {
   @picked.get(position) == true
 }
 
+// Given the time from which each window is ready, returns the first at which all of some cover's
+// are. With no covers, that's the largest Int.
+pub fn Combiner.first_ready(self, ready: [Int]) -> Int {
+  proved require @covers.is_empty() or ready.size == @reaches.size
+  claim every time: Int {
+    if time < Int.max_value() {
+      (time >= result) == any picks in @covers {
+        every i in picks { time >= ready[i] }
+      }
+    }
+  }
+
+  var first = Int.max_value()
+  for picks in @covers {
+    var last = Int.min_value()
+    for i in picks { last = max(last, ready[i]) }
+    first = min(first, last)
+  }
+
+  first
+}
+
 // Whether the covers are the right ones for these candidates.
 pub spec fn Combiner.suits(self, candidates: [Candidate]) -> Bool {
   are_sized(@refusals, candidates)

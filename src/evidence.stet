@@ -355,6 +355,58 @@ pub fn Evidence.room(self, now: Moment) -> Int {
   room
 }
 
+// Whether a call is within all the lower bounds of some one surviving combination, however the skew
+// falls.
+pub spec fn Evidence.is_backed(self, now: Moment, cost: Cost) -> Bool {
+  any i, candidate in @candidates { candidate.fits() and @is_within(i, now, cost) }
+    or any picks in @combiner.covers {
+      every i in picks { @is_within(i, now, cost) }
+    }
+}
+
+// Whether it's within the lower bound of the candidate at this position.
+pub spec fn Evidence.is_within(self, position: Int, now: Moment, cost: Cost) -> Bool {
+  @candidates.get(position) is some(candidate)
+    and worst_load_of(@ledger.history, candidate.window, now, @ledger.skew) + cost
+      <= candidate.lower
+}
+
+// Returns the first time from `start` on at which a call is backed, or none if it never will be.
+pub fn Evidence.first_backed(self, start: Moment, cost: Cost) -> Moment? {
+  proved require @ledger.is_current(start)
+  claim if result is some(first) { first >= start }
+  claim every now: Moment {
+    if now >= start {
+      @is_backed(now, cost) == (result is some(first) and now >= first)
+    }
+  }
+
+  ready = List.filled_by(@candidates.size, i => {
+    if @survives(i) { @first_within(i, start, cost) } else { Int.max_value() }
+  })
+
+  var first = @combiner.first_ready(ready)
+  for i, candidate in @candidates {
+    if candidate.fits() { first = min(first, ready[i]) }
+  }
+
+  Moment.checked_from_micros(first)
+}
+
+// Returns the first time from `start` on at which a call is within a candidate's lower bound. It's
+// in microseconds, and lies beyond the last Moment if there's no such time.
+fn Evidence.first_within(self, position: Int, start: Moment, cost: Cost) -> Int {
+  proved require @ledger.is_current(start) and 0 <= position < @candidates.size
+  claim result >= start.micros()
+  claim every now: Moment {
+    if now >= start { @is_within(position, now, cost) == (now.micros() >= result) }
+  }
+
+  candidate = @candidates[position]
+  if cost > candidate.lower { return Int.max_value() }
+  @ledger.drains_to(candidate.window, candidate.lower - cost, start)
+}
+
 // Whether a call is within all the upper bounds of some one surviving combination, however the skew
 // falls.
 pub spec fn Evidence.has_chance(self, now: Moment, cost: Cost) -> Bool {

@@ -1,5 +1,8 @@
 // Decides when a call that isn't known to be safe is worth the risk. An accepted probe costs
 // nothing, so probes are held back only by refusals.
+//
+// A trial is a probe that some surviving combination is sure to accept. Its refusal would rule that
+// combination out, so it needn't wait as long as other probes.
 
 // How many pauses a probe may wait for a time at which it has a chance.
 const patience = 4
@@ -8,9 +11,12 @@ pub type Probing {
   pub readonly shortest_pause: Duration,
   pub readonly longest_pause: Duration,
 
-  // No probe is made until this long after the last refusal.
+  // Apart from trials, no probe is made until this long after the last refusal.
   pub readonly pause: Duration,
   pub readonly last_refusal: Moment? = none,
+
+  // Whether some surviving combination was sure that that call would be accepted.
+  pub readonly was_backed: Bool = false,
 } where 0s < shortest_pause <= pause <= longest_pause
 
 pub fn Probing.new(shortest_pause: Duration, longest_pause: Duration) -> Probing {
@@ -19,19 +25,27 @@ pub fn Probing.new(shortest_pause: Duration, longest_pause: Duration) -> Probing
   Probing { shortest_pause, longest_pause, pause: shortest_pause }
 }
 
-pub fn Probing.note_refusal(edit self, at: Moment) {
+pub fn Probing.note_refusal(edit self, at: Moment, was_backed: Bool) {
   // Calls that were refused together count as one, or a single burst would reach the longest pause.
   if @last_refusal is some(last) and at >= last + @pause {
     @pause = min(@pause * 2, @longest_pause)
   }
 
   @last_refusal = at
+  @was_backed = was_backed
 }
 
 // Goes back to the shortest pause, because there's more to learn than we thought.
 pub fn Probing.note_surprise(edit self) { @pause = @shortest_pause }
 
-// Returns a time from `start` on before which there's no probe, whatever the survivors are.
+// How long trials wait after the last refusal. If that was a trial's, they wait like other probes,
+// or a thousand survivors could bring a thousand refusals in a row.
+pub fn Probing.trial_pause(self) -> Duration {
+  if @was_backed { @pause } else { @shortest_pause }
+}
+
+// Returns a time from `start` on before which the only probes are trials, whatever the survivors
+// are.
 pub fn Probing.earliest(self, start: Moment) -> Moment {
   if @last_refusal is some(last) { max(start, last + @pause) } else { start }
 }

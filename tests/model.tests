@@ -27,6 +27,7 @@ type Model {
   restarts: Int = 0,
   wait_ends: List<Int> = [],
   pause: Int = shortest_pause,
+  refused_call_was_backed: Bool = false,
 }
 
 fn Model.guesses(self) -> List<Guess> {
@@ -159,6 +160,11 @@ fn Model.verdicts(self, survivors: [Survivor], at: Int, cost: Int) -> List<Bool>
   })
 }
 
+// Whether some combination would accept a call, whatever its quotas are.
+fn Model.is_backed(self, combinations: [Combination], at: Int, cost: Int) -> Bool {
+  combinations.any(limits => not @verdicts(limits, at, cost).has(false))
+}
+
 fn Model.last_refusal(self) -> Int? { @calls.last_where(call => not call.is_accepted)?.at }
 
 // Returns false if the report's times are out of order.
@@ -175,8 +181,11 @@ fn Model.report(edit self, sent: Int, at: Int, cost: Int, outcome: Outcome, wait
     })
 
     if raises_bound { @pause = shortest_pause }
-  } else if @last_refusal() is some(last) and at - last >= @pause {
-    @pause = min(2 * @pause, longest_pause)
+  } else {
+    @refused_call_was_backed = @is_backed(before, sent, cost)
+    if @last_refusal() is some(last) and at - last >= @pause {
+      @pause = min(2 * @pause, longest_pause)
+    }
   }
 
   @explanations.push(@guesses().map(guess => guess.explanations(@calls, call, @skew)))
@@ -246,7 +255,9 @@ fn Model.check_plan(self, learner: Learner, now: Int, cost: Int) {
       combinations.any(limits => { limits.all(limit => @verdicts([limit], at, cost).has(true)) })
 
     wait = if has_chance { @pause } else { min(4 * @pause, longest_pause) }
-    safe.has(at) or at >= @moved(survivors, last + wait)
+    trial_wait = if @refused_call_was_backed { @pause } else { shortest_pause }
+    is_trial = @is_backed(combinations, at, cost) and at >= @moved(survivors, last + trial_wait)
+    safe.has(at) or is_trial or at >= @moved(survivors, last + wait)
   })
 
   expect learner.next_call(Moment.from_seconds(now), cost)
