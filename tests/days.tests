@@ -89,3 +89,40 @@ test "listing wrong windows beside the real one costs little of the quota" {
   expect run.call_for(3h).accepted * 100 >= 95 * informed.call_for(3h).accepted
   expect run.call_for(1h).refused <= 7 and run.learner.restarts == 0
 }
+
+fn several_limits(limits: [Service], fastest: Duration, slowest: Duration) -> Run {
+  options = Options { clock_skew: 50ms, most_limits: limits.size }
+  learner = Learner.new([1s, 10s, 1m, 1h], options)
+  Run { learner, limits, fastest, slowest, has_retry_after: false }
+}
+
+const fixed_limits = [service(5, 1s, :fixed(0s)), service(100, 1m, :fixed(0s))]
+
+// Doubles a limit's quota, and returns whether the caller gets more than the old one within an
+// hour.
+fn Run.notices_raise(edit self, which: Int) -> Bool {
+  quota = @limits[which].quota
+  @limits[which].quota *= 2
+  _ = @call_for(1h)
+  @limits[which].most_used > quota
+}
+
+test "it notices when the longer of two fixed limits is raised" {
+  var run = several_limits(fixed_limits, 50ms, 50ms)
+  expect run.call_for(24h).refused <= 200
+  expect run.notices_raise(1)
+  _ = run.call_for(1h)
+  expect run.call_for(1h).accepted >= 10_800
+}
+
+test "it notices that at any time in the first three days" {
+  set_time_limit(120s)
+  var run = several_limits(fixed_limits, 20ms, 80ms), rng = random.new(2)
+  run.has_retry_after = each(true, false)
+  end = run.now + 72h
+  while run.now < end {
+    _ = run.call_for(rng.between(0, 4 * 3600_000) * 1ms)
+    var raised = copy run
+    expect raised.notices_raise(1)
+  }
+}

@@ -6,6 +6,7 @@ pub data Service {
   quota: Int,
   charges: Deque<(Moment, Int)> = Deque(),
   used: Int = 0,
+  most_used: Int = 0,
 }
 
 fn Service.has_room(edit self, now: Moment, cost: Int) -> Bool {
@@ -26,6 +27,7 @@ pub fn Service.call(edit self, now: Moment, cost: Int) -> Bool {
   if not @has_room(now, cost) { return false }
   @charges.push_back((now, cost))
   @used += cost
+  @most_used = max(@most_used, @used)
   true
 }
 
