@@ -126,3 +126,31 @@ test "it notices that at any time in the first three days" {
     expect raised.notices_raise(1)
   }
 }
+
+// The longest limit sets the pace. The more of its window the others hold the caller back for, the
+// fewer are the times at which a probe can test it.
+test "whatever the limits are, it notices a raise of the one that sets the pace" {
+  var rng = random.new(u64(each(0..30)))
+  per_second = rng.between(2, 6)
+  var limits = List.filled(1, service(per_second, 1s, draw_kind(edit rng)))
+  var most = per_second * 55
+  if rng.below(3) == 0 {
+    limits.push(service(per_second * rng.between(4, 8), 10s, draw_kind(edit rng)))
+    most = limits[1].quota * 5
+  }
+
+  limits.push(service(rng.between(most / 3, most), 1m, draw_kind(edit rng)))
+  spread = rng.below(2) * 30ms
+  var run = several_limits(limits, 50ms - spread, 50ms + spread)
+  run.has_retry_after = rng.below(2) == 0
+
+  // The first raise comes while the pause is still growing.
+  for longest in [20m, 2h, 2h] {
+    _ = run.call_for(longest * rng.below(1000) / 1000)
+    var raised = copy run
+    expect raised.notices_raise(limits.size - 1)
+  }
+
+  _ = run.call_for(1h)
+  expect run.call_for(1h).refused <= 7 and run.learner.restarts == 0
+}
