@@ -30,6 +30,8 @@ None.
     refused only about once in each longest pause.
 15. A wrong survivor doesn't set my pace for good. A call that some surviving combination is sure to
     accept waits only for the shortest pause, unless the last refusal was of such a call too.
+16. Apart from a wait or a clock that's behind, no call is held beyond twice the longest pause after
+    the last refusal, or the longest pause plus twice the skew if that's more.
 
 ## Other rules
 - A combination is from one to `most_limits` listed windows, all of different lengths. Its quotas
@@ -74,6 +76,8 @@ None.
   the pause as it was before it was moved.
 - The pause is reset only by starting over, by moving on to more windows, or by an acceptance that
   raises some survivor's lower bound. That includes raising it past the upper one.
+- Every refusal passes the turn on, among the lengths that survive it, even one that comes during a
+  pause or makes the learner start over. The first gives it to the shortest.
 - A call that costs more than every upper bound isn't rejected. It's planned as a probe.
 - The room at a time is the least that any survivor's lower bound has left, after the accepted calls
   that may still count against it, allowing for the skew as pacing does. It's never less than 0.

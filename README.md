@@ -151,18 +151,26 @@ over or moves on to more windows, or an acceptance raises some survivor's lower 
 pause, the next probe comes as soon as it's within all the upper bounds of some one surviving
 combination, however the skew falls. If it's within none, it comes anyway after four pauses (at most
 `longest_pause`), which is how a raised quota is noticed. So a caller who always wants more than the
-quota settles down to one refusal every ten minutes, as long as the learner doesn't start over.
+quota settles down to one refusal every 10 to 20 minutes, as long as the learner doesn't start over.
 
 **Trials.** A probe that's within all the *lower* bounds of some one surviving combination is a
 *trial*. Either it's accepted, or it rules that combination out. So after a refusal it waits only
 for `shortest_pause`, and a wrong survivor doesn't set your pace. But if the refused call was itself
 within a surviving combination's lower bounds, trials wait for one whole pause.
 
+**Turns.** Each refusal passes the turn to the next longer surviving length, or from the longest back
+to the shortest. Once four pauses reach `longest_pause`, a probe that isn't a trial is put off until
+it's safe under the survivors of all the other lengths, so that one limit can't hide a raise of
+another. It's only put off if that time comes within two longest pauses of the last refusal.
+
 **Ends of windows.** A call within `clock_skew` of the end of a fixed window can't raise that
-window's lower bound. So if one of those waits would end there, and the window survives and is
-longer than twice the skew, the wait lasts until one skew after that end. With several such ends it
-takes the latest, and it's moved only once. That may outlast `longest_pause`, and doesn't affect the
-doubling.
+window's lower bound. So if the shortest pause, one pause or four would end there, and the window
+survives and is longer than twice the skew, the wait lasts until one skew after that end. With
+several such ends it takes the latest, and it's moved only once. That doesn't affect the doubling.
+
+**The longest hold.** No call is held beyond twice `longest_pause` after the last refusal, which is
+20 minutes by default, or `longest_pause` plus twice the skew if that's more. Only a wait that the
+service asked for, or a clock that's behind the reports, holds one for longer.
 
 ## Delay and skew
 The service may have judged a call at any moment from its sending to its answer, and for a fixed
@@ -244,11 +252,10 @@ What's said here about a real service rests on [three assumptions](#where-the-pr
   behind the reports. At any other time when a call is held, some survivor could have refused it.
   That allows for a service's clock that jumps about within the skew, so if it's steady, you may
   wait longer than you need to.
-- A probe comes just when it's due, and the pause doubles, is moved and is reset as
-  [Probes](#probes) says.
-- A probe is at least `shortest_pause` after the last refusal. `next_call` holds no call beyond
-  `longest_pause` plus twice the skew after that refusal, except for a wait, or while your clock is
-  behind the reports.
+- A probe comes just when it's due, the pause doubles, is moved and is reset, and the turn passes
+  on, as [Probes](#probes) says.
+- A probe is at least `shortest_pause` after the last refusal, and `next_call` holds no call beyond
+  the longest hold that's given there.
 
 **The room**
 - It's just what [Sizing a batch](#sizing-a-batch) defines it to be, and it's 0 in the three cases

@@ -316,6 +316,13 @@ pub fn Learner.report(
       old @probing.was_backed
     }
 
+  // Each refusal passes the turn on to the next surviving length.
+  claim if succeeds and outcome is :refused {
+    @evidence.is_next_length(@probing.turn, old @probing.turn)
+  } else {
+    @probing.turn == old @probing.turn
+  }
+
   claim @probing.shortest_pause == old @probing.shortest_pause
     and @probing.longest_pause == old @probing.longest_pause
 
@@ -367,7 +374,10 @@ pub fn Learner.report(
 
   moves_on = @evidence.limit_count() > limit_count
   if starts_over { @restarts += 1 }
-  if not call.is_accepted { @probing.note_refusal(at, was_backed: is_unlucky) }
+  if not call.is_accepted {
+    @probing.note_refusal(at, was_backed: is_unlucky, turn: @evidence.length_after(@probing.turn))
+  }
+
   if is_lucky or starts_over or moves_on { @probing.note_surprise() }
 }
 
@@ -414,7 +424,8 @@ pub fn Learner.next_call(self, now: Moment, cost: Cost = 1) -> Plan {
   claim every sooner: Moment {
     if now <= sooner < result.at and @may_call(sooner) {
       @probing.last_refusal is some(last)
-        and result.at <= last + @probing.longest_pause + @clock_skew() + @clock_skew()
+        and result.at
+          <= last + @probing.longest_pause + max(@probing.longest_pause, @clock_skew() * 2)
     }
   }
 
@@ -424,11 +435,18 @@ pub fn Learner.next_call(self, now: Moment, cost: Cost = 1) -> Plan {
   // Most calls are backed before the pause is over, which saves working out another probe's time.
   if backed is some(plan) and plan.at <= @probing.earliest(start) { return plan }
 
-  probe = @probing.next_probe(
+  var probe = @probing.next_probe(
     start,
     moved: end => @evidence.clear_of_ends(end),
     possible: () => @evidence.first_possible(start, cost),
   )
+
+  // Otherwise one limit might refuse every probe, and hide that another has been raised.
+  if @probing.turn_end() is some(end)
+      and @evidence.first_test_of(@probing.turn, start, cost) is some(at)
+      and at <= end {
+    probe = max(probe, at)
+  }
 
   if backed is some(plan) and plan.at <= probe { plan } else { Plan { at: probe, is_probe: true } }
 }
@@ -568,6 +586,18 @@ pub spec fn Learner.is_probe_due(self, now: Moment, cost: Cost) -> Bool {
 
   pauses = if @evidence.has_chance(now, cost) { 1 } else { 4 }
   now >= @evidence.clear_of_ends(last + min(@probing.pause * pauses, @probing.longest_pause))
+    and not @is_put_off(now, cost)
+}
+
+// Whether a probe would test a length out of turn, and needn't if it waited. That only counts once
+// four pauses reach the longest, and until two of the longest after the last refusal.
+spec fn Learner.is_put_off(self, now: Moment, cost: Cost) -> Bool {
+  last = @probing.last_refusal else return false
+  end = last + @probing.longest_pause + @probing.longest_pause
+  @probing.pause * 4 >= @probing.longest_pause
+    and now < end
+    and not @evidence.tests_only(@probing.turn, now, cost)
+    and @evidence.tests_only(@probing.turn, end, cost)
 }
 
 // Whether a call would stay within the lower bound of every survivor.

@@ -393,6 +393,58 @@ pub fn Evidence.first_backed(self, start: Moment, cost: Cost) -> Moment? {
   Moment.checked_from_micros(first)
 }
 
+// Whether a call is safe under all the survivors but those of this length.
+pub spec fn Evidence.tests_only(self, length: Duration, now: Moment, cost: Cost) -> Bool {
+  every i, candidate in @candidates {
+    if @survives(i) and candidate.window.length != length { @is_within(i, now, cost) }
+  }
+}
+
+// Returns the first time from `start` on at which that's so, or none if it never will be.
+pub fn Evidence.first_test_of(self, length: Duration, start: Moment, cost: Cost) -> Moment? {
+  proved require @ledger.is_current(start)
+  claim if result is some(first) { first >= start }
+  claim every now: Moment {
+    if now >= start {
+      @tests_only(length, now, cost) == (result is some(first) and now >= first)
+    }
+  }
+
+  var micros = start.micros()
+  for i, candidate in @candidates {
+    if @survives(i) and candidate.window.length != length {
+      micros = max(micros, @first_within(i, start, cost))
+    }
+  }
+
+  Moment.checked_from_micros(micros)
+}
+
+// Returns the survivors' next length above this one, or else their shortest.
+pub fn Evidence.length_after(self, length: Duration) -> Duration {
+  claim @is_next_length(result, length)
+
+  var lengths = List<Duration>()
+  for i, candidate in @candidates {
+    if @survives(i) { lengths.push(candidate.window.length) }
+  }
+
+  lengths.filter(other => other > length).min()
+    else lengths.min()
+    else panic("there's always a survivor")
+}
+
+// Whether `next` is a survivor's length, and none is skipped on the way round to it from `length`.
+pub spec fn Evidence.is_next_length(self, next: Duration, length: Duration) -> Bool {
+  any i, candidate in @candidates { @survives(i) and candidate.window.length == next }
+    and every i, candidate in @candidates {
+      other = candidate.window.length
+      if @survives(i) {
+        if next > length { not (length < other < next) } else { next <= other <= length }
+      }
+    }
+}
+
 // Returns the first time from `start` on at which a call is within a candidate's lower bound. It's
 // in microseconds, and lies beyond the last Moment if there's no such time.
 fn Evidence.first_within(self, position: Int, start: Moment, cost: Cost) -> Int {

@@ -17,6 +17,9 @@ pub type Probing {
 
   // Whether some surviving combination was sure that that call would be accepted.
   pub readonly was_backed: Bool = false,
+
+  // The length of the windows whose turn it is to be probed. It's 0s until a call is refused.
+  pub readonly turn: Duration = 0s,
 } where 0s < shortest_pause <= pause <= longest_pause
 
 pub fn Probing.new(shortest_pause: Duration, longest_pause: Duration) -> Probing {
@@ -25,7 +28,7 @@ pub fn Probing.new(shortest_pause: Duration, longest_pause: Duration) -> Probing
   Probing { shortest_pause, longest_pause, pause: shortest_pause }
 }
 
-pub fn Probing.note_refusal(edit self, at: Moment, was_backed: Bool) {
+pub fn Probing.note_refusal(edit self, at: Moment, was_backed: Bool, turn: Duration) {
   // Calls that were refused together count as one, or a single burst would reach the longest pause.
   if @last_refusal is some(last) and at >= last + @pause {
     @pause = min(@pause * 2, @longest_pause)
@@ -33,6 +36,7 @@ pub fn Probing.note_refusal(edit self, at: Moment, was_backed: Bool) {
 
   @last_refusal = at
   @was_backed = was_backed
+  @turn = turn
 }
 
 // Goes back to the shortest pause, because there's more to learn than we thought.
@@ -42,6 +46,15 @@ pub fn Probing.note_surprise(edit self) { @pause = @shortest_pause }
 // or a thousand survivors could bring a thousand refusals in a row.
 pub fn Probing.trial_pause(self) -> Duration {
   if @was_backed { @pause } else { @shortest_pause }
+}
+
+// Returns the latest time to which a probe may be put off, so that it tests just the length whose
+// turn it is. None is put off while the waits are still growing, since those probes come soon and
+// at varied times.
+pub fn Probing.turn_end(self) -> Moment? {
+  last = try @last_refusal
+  if @pause * patience < @longest_pause { return none }
+  last + @longest_pause + @longest_pause
 }
 
 // Returns a time from `start` on before which the only probes are trials, whatever the survivors

@@ -2,7 +2,7 @@ fn second(n: Int) -> Moment { Moment.from_seconds(n) }
 
 fn refused_at(seconds: [Int]) -> Probing {
   var probing = Probing.new(1s, 10s)
-  for n in seconds { probing.note_refusal(second(n), was_backed: false) }
+  for n in seconds { probing.note_refusal(second(n), was_backed: false, turn: 1s) }
   probing
 }
 

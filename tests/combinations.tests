@@ -103,3 +103,40 @@ test "a sliding and a fixed window of the same length aren't combined" {
   see(edit learner, :refused, 6s, cost: 2)
   expect learner.restarts == 1
 }
+
+// Both limits are known, and the pause has just been reset. The two refusals gave the turn to the
+// second, and then to the ten seconds.
+fn taking_turns(longest_pause: Duration) -> Learner {
+  var learner = Learner.new([1s, 10s], Options { fixed_offsets: [], longest_pause, most_limits: 2 })
+  see(edit learner, :accepted, 0s)
+  see(edit learner, :refused, 500ms)
+  for elapsed in [1s, 2s] { see(edit learner, :accepted, elapsed) }
+  see(edit learner, :refused, 9s)
+  expect combinations(learner) == ["1 per sliding 1s and 3 per sliding 10s"]
+  learner
+}
+
+// Returns the plan for a call that comes straight after one that's accepted at `elapsed`.
+fn plan_after(longest_pause: Duration, elapsed: Duration) -> Plan {
+  var learner = taking_turns(longest_pause)
+  see(edit learner, :accepted, elapsed)
+  learner.next_call(after(elapsed))
+}
+
+test "a probe that's out of turn is put off, but not beyond two of the longest pauses" {
+  expect plan_after(4s, 16s) == Plan { at: after(17s), is_probe: false }
+  expect plan_after(4s, 16s + 1us) == probe_at(16s + 1us)
+}
+
+test "no probe is put off until four pauses reach the longest" {
+  expect plan_after(4s + 1us, 16s) == probe_at(16s)
+}
+
+test "a probe waits until it tests just one length, and its refusal passes the turn on" {
+  var learner = taking_turns(4s)
+  for elapsed in [11s, 12s, 13s] { see(edit learner, :accepted, elapsed) }
+  expect learner.next_call(after(13s)) == probe_at(14s)
+
+  see(edit learner, :refused, 14s)
+  expect learner.next_call(after(14s)) == Plan { at: after(21s), is_probe: false }
+}

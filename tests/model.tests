@@ -28,6 +28,7 @@ type Model {
   wait_ends: List<Int> = [],
   pause: Int = shortest_pause,
   refused_call_was_backed: Bool = false,
+  turn: Int = 0,
 }
 
 fn Model.guesses(self) -> List<Guess> {
@@ -197,6 +198,11 @@ fn Model.report(edit self, sent: Int, at: Int, cost: Int, outcome: Outcome, wait
     @restarts += 1
   }
 
+  if not call.is_accepted {
+    lengths = distinct(@combinations().flatten().map(limit => limit.guess.length))
+    @turn = lengths.first_where(length => length > @turn) else lengths[0]
+  }
+
   true
 }
 
@@ -242,13 +248,15 @@ fn Model.check_plan(self, learner: Learner, now: Int, cost: Int) {
   start = max(now, (@wait_ends + @calls.map(call => call.at)).max() else now)
 
   // By the last of these, any pause is over and every call has left its window.
-  seconds = List.filled_by(longest_pause + 2 * @skew + 1, n => start + n)
+  seconds = List.filled_by(2 * longest_pause + 2 * @skew + 1, n => start + n)
   safe = seconds.filter(at => not @verdicts(survivors, at, cost).has(false))
   expect learner.next_safe_call(Moment.from_seconds(now), cost)?.seconds() == safe.first()
   for at in [now, start - 1] + seconds {
     expect learner.room(Moment.from_seconds(at)) == @room(survivors, at)
   }
 
+  out_of_turn = survivors.filter(survivor => survivor.guess.length != @turn)
+  in_turn = seconds.first_where(at => not @verdicts(out_of_turn, at, cost).has(false))
   sensible = seconds.filter(at => {
     last = @last_refusal() else return true
     has_chance =
@@ -257,7 +265,10 @@ fn Model.check_plan(self, learner: Learner, now: Int, cost: Int) {
     wait = if has_chance { @pause } else { min(4 * @pause, longest_pause) }
     trial_wait = if @refused_call_was_backed { @pause } else { shortest_pause }
     is_trial = @is_backed(combinations, at, cost) and at >= @moved(survivors, last + trial_wait)
-    safe.has(at) or is_trial or at >= @moved(survivors, last + wait)
+    is_put_off = 4 * @pause >= longest_pause
+      and in_turn is some(later)
+      and at < later <= last + 2 * longest_pause
+    safe.has(at) or is_trial or (at >= @moved(survivors, last + wait) and not is_put_off)
   })
 
   expect learner.next_call(Moment.from_seconds(now), cost)
