@@ -8,7 +8,7 @@ part proofs/combiner
 
 import ./candidate { Candidate }
 import ./combination { all_have_room }
-import ./cover { LimitCount, Picks, Reach, are_smallest, smallest_covers }
+import ./cover { LimitCount, Picks, Reach, are_smallest, first_reached, smallest_covers }
 import ./ledger { Call, Ledger, worst_load_of }
 import ./refusals {
   Refusal, add_refusal, are_alike, are_enough, are_reaches, are_sized, is_choice, list_reaches,
@@ -60,10 +60,15 @@ pub fn Combiner.first_ready(self, ready: [Int]) -> Int {
     }
   }
 
+  if @covers.is_empty() { return Int.max_value() }
+
+  // There may be millions of covers, but where they're alike, the first is as good as any.
+  soonest = first_reached(@reaches, ready)
   var first = Int.max_value()
   for picks in @covers {
     var last = Int.min_value()
     for i in picks { last = max(last, ready[i]) }
+    if last <= soonest { return last }
     first = min(first, last)
   }
 

@@ -44,6 +44,29 @@ pub spec fn are_smallest(found: [Picks], reaches: [Reach], refusals: Int, most: 
     }
 }
 
+// Given the time from which each window is ready, returns the first at which every refusal can be
+// explained by one that is. No cover is ready before that.
+pub fn first_reached(reaches: [Reach], ready: [Int]) -> Int {
+  proved require not reaches.is_empty() and ready.size == reaches.size
+  claim every picks: Picks {
+    if not picks.is_empty() and is_cover(picks, reaches, reaches[0].explains.size) {
+      any i in picks { ready[i] >= result }
+    }
+  }
+
+  var last = Int.min_value()
+  for refusal in 0..reaches[0].explains.size {
+    var first = Int.max_value()
+    for i, reach in reaches {
+      if reach.explains.get(refusal) == true { first = min(first, ready[i]) }
+    }
+
+    last = max(last, first)
+  }
+
+  last
+}
+
 // Returns every cover that has the fewest windows, or none at all if that's more than `most`.
 pub fn smallest_covers(reaches: [Reach], refusals: Size, most: LimitCount) -> List<Picks> {
   proved require every reach in reaches { reach.explains.size == refusals }
