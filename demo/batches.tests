@@ -43,3 +43,24 @@ test "items are batched under a small quota too" {
 test "it finishes when only one item fits" {
   expect send(10, per_minute: 1, kind: :sliding).time <= 15m
 }
+
+type Digits = Int where 1 <= it <= 99
+type Zeros = Int where 0 <= it <= 5
+
+test "whatever the quota, ten minutes' worth takes at most fifteen" (
+  digits: Digits,
+  zeros: Zeros,
+  is_fixed: Bool,
+) {
+  quota = digits * 10.pow(zeros)
+  bill = send(10 * quota, per_minute: quota, kind: if is_fixed { :fixed(0s) } else { :sliding })
+  expect bill.time <= 15m and bill.calls <= 1000 and bill.refusals <= 50
+}
+
+const readme: [u8] = embed "../README.md"
+const source: [u8] = embed "batches.stet"
+
+test "README.md shows the loop that's tested" {
+  loop_begins = source.find_bytes("fn send_all") else panic("the loop has been renamed")
+  expect readme.contains(source[loop_begins..])
+}
