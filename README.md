@@ -55,32 +55,35 @@ demo/main.stet is a whole program, which finds a pretend service's limit in abou
 | `most_limits` | `1` | The most limits that the service may have at once: 1, 2 or 3. Its type allows no other number, so check one from outside with `LimitCount.of(n)`. |
 
 ## Sizing a batch
-If your service charges for each item, ask for the *room*, and send that many at once. Here
-`send_batch` is your own call, like `call_service` above.
+If your service charges for each item, ask for the *room*, and send that many at once, with some
+extra to learn from. Here `send_batch` is your own call, like `call_service` above.
 
 ```stet
-var items_left = 1000
-while items_left > 0 {
-  var sent = Clock.now()
-  var size = min(learner.room(sent), items_left)
-
-  // With no room, plan a call that goes beyond it. That waits for room, or is a probe.
-  if size == 0 {
-    size = 1
-    plan = learner.next_call(sent, size)
+fn send_all(edit learner: Learner, items: Int, send_batch: fn(Int) -> (Outcome, Duration)) {
+  var items_left = items, extra = 1
+  while items_left > 0 {
+    plan = learner.next_call(Clock.now(), cost: 1)
     if clock.sleep_until(plan.at) is not :woke { fail Interrupted {} }
     sent = max(Clock.now(), plan.at)
-  }
 
-  (outcome, wait) = send_batch(size)
-  learner.report(max(Clock.now(), sent), size, outcome, wait, sent)
-  if outcome is :accepted { items_left -= size }
+    // Add as much extra as can go without waiting. The plan leaves at least one item in all.
+    room = learner.room(sent)
+    while extra > 0 and learner.next_call(sent, room + extra).at > sent { extra /= 2 }
+    size = min(room + extra, items_left)
+
+    (outcome, wait) = send_batch(size)
+    learner.report(max(Clock.now(), sent), size, outcome, wait, sent)
+    if outcome is :accepted { items_left -= size }
+    extra = max(1, if outcome is :accepted { extra * 2 } else { extra / 2 })
+  }
 }
 ```
 
-**A caller who never goes beyond the room never probes,** so you have to plan a larger call now and
-then with `next_call` to learn the quota. The loop above does that whenever the room runs out.
-Without it, the lower bounds would stay at 0, and so would the room.
+**A caller who never goes beyond the room never probes,** so its lower bounds stay at 0, and so does
+its room. This loop's extra doubles with each acceptance and halves otherwise, so its batches grow
+toward the quota. Against 10,000 items a minute it sent 1,000 items in 10 calls, and 100,000 in ten
+minutes and about 100 calls. Against 1 a minute it sends them one by one. If your service also has a
+largest batch, add that to the `min`. The loop is in demo/batches.stet.
 
 The room is the least that any survivor's lower bound has left, after the accepted calls that may
 still count against it, allowing for `clock_skew`. It's 0 before any acceptance, during a wait that
@@ -288,9 +291,8 @@ Also:
   definitions of the windows. The figures in this file were only measured.
 - That the default with no skew answers as it did before there was `most_limits`, and that the
   option changes nothing while one limit is enough.
-- That a caller who fills the room, and now and then sends one item more, finds a quota of 20. The
-  loop in [Sizing a batch](#sizing-a-batch) isn't that caller, and isn't tested. It may never send
-  more than one item at a time (see REVIEWS.md).
+- That the loop in [Sizing a batch](#sizing-a-batch) sends ten minutes' worth of items within
+  fifteen, with quotas from 1 to millions.
 - The defaults, the order of the survivors, which error a failure gives, and all the messages.
 - Memory and speed, which the scripts in test/ measure. It's proved that old calls are dropped, but
   only tested that a settled learner's stored refusals don't pile up.

@@ -5,21 +5,20 @@ import ratelearner { Learner, Outcome }
 data Interrupted {}
 
 fn send_all(edit learner: Learner, items: Int, send_batch: fn(Int) -> (Outcome, Duration)) {
-  var items_left = items
+  var items_left = items, extra = 1
   while items_left > 0 {
-    var sent = Clock.now()
-    var size = min(learner.room(sent), items_left)
+    plan = learner.next_call(Clock.now(), cost: 1)
+    if clock.sleep_until(plan.at) is not :woke { fail Interrupted {} }
+    sent = max(Clock.now(), plan.at)
 
-    // With no room, plan a call that goes beyond it. That waits for room, or is a probe.
-    if size == 0 {
-      size = 1
-      plan = learner.next_call(sent, size)
-      if clock.sleep_until(plan.at) is not :woke { fail Interrupted {} }
-      sent = max(Clock.now(), plan.at)
-    }
+    // Add as much extra as can go without waiting. The plan leaves at least one item in all.
+    room = learner.room(sent)
+    while extra > 0 and learner.next_call(sent, room + extra).at > sent { extra /= 2 }
+    size = min(room + extra, items_left)
 
     (outcome, wait) = send_batch(size)
     learner.report(max(Clock.now(), sent), size, outcome, wait, sent)
     if outcome is :accepted { items_left -= size }
+    extra = max(1, if outcome is :accepted { extra * 2 } else { extra / 2 })
   }
 }
