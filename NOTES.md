@@ -32,6 +32,8 @@ None.
     accept waits only for the shortest pause, unless the last refusal was of such a call too.
 16. Apart from a wait or a clock that's behind, no call is held beyond twice the longest pause after
     the last refusal, or the longest pause plus twice the skew if that's more.
+17. With more than one limit allowed, I can't make a learner that has more than 4,000,000 allowed
+    combinations. That failure is prompt, and the other setup errors come first.
 
 ## Other rules
 - A combination is from one to `most_limits` listed windows, all of different lengths. Its quotas

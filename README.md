@@ -38,7 +38,7 @@ demo/main.stet is a whole program, which finds a pretend service's limit in abou
 
 | Call | What it does |
 |-|-|
-| `Learner.new(lengths, options)` | Starts with no evidence. It fails if there's no length, or a length or an option is out of range. |
+| `Learner.new(lengths, options)` | Starts with no evidence. It fails if there's no length, if a length or an option is out of range, or else if there are [too many combinations](#the-cap). |
 | `next_call(now, cost)` | Returns the earliest sensible time `at`, and `is_probe` if the call isn't known to be safe. |
 | `next_safe_call(now, cost)` | Returns the earliest safe time, for a call that mustn't be a probe, or none if there isn't one. |
 | `room(now)` | Returns the most that a call made at `now` can cost and still be safe, or 0 if none can be made safely then. |
@@ -145,6 +145,12 @@ two hours, with the default offset.
 | 5 per sliding 2s | 1 | 66 to 76% | 445 to 1,349 | 155 to 543 | 213 to 729 |
 | | 2 | 64 to 72% | 487 to 1,192 | 155 to 393 | 129 to 331 |
 | | 3 | 61 to 70% | 238 to 782 | 54 to 217 | 48 to 166 |
+
+## The cap
+With `most_limits` above 1, `Learner.new` fails with `:too_many_combinations` if there are more than
+**4,000,000** allowed combinations, of all sizes together. Each length has one sliding window, and a
+fixed one for each offset. A length or an offset that's listed twice counts once. If you meet the
+cap, list fewer offsets or lengths, or allow fewer limits.
 
 ## Probes
 Until the first refusal nothing is held back, and each call that goes beyond what has been seen is a

@@ -8,7 +8,7 @@ pub module
 must only panic explicitly
 
 import ./src/candidate
-import ./src/combination { explain_together, is_allowed }
+import ./src/combination { are_too_many, explain_together, is_allowed, most_combinations }
 import ./src/cover
 import ./src/evidence { Evidence, Knowledge, explains }
 import ./src/ledger { Call, kindest_load_of, load_of }
@@ -40,11 +40,17 @@ pub data Options {
   longest_pause: Duration = 10m,
 
   // The most limits that the service may have at once, such as one a second and one a minute. The
-  // learner only turns to several when no fewer can explain the calls.
+  // learner only turns to several when no fewer can explain the calls. With more than one, the
+  // lengths and offsets can't allow more than 4,000,000 combinations.
   most_limits: LimitCount = 1,
 }
 
-pub type SetupError = no_lengths | length_not_positive(Duration) | negative_skew | invalid_pauses
+pub type SetupError =
+  | no_lengths
+  | length_not_positive(Duration)
+  | negative_skew
+  | invalid_pauses
+  | too_many_combinations
 
 SetupError is Shown {
   fn text(self) -> Text {
@@ -53,6 +59,8 @@ SetupError is Shown {
       :length_not_positive(length) => "a window can't be {length} long"
       :negative_skew => "clock_skew can't be negative"
       :invalid_pauses => "shortest_pause has to be positive, and no longer than longest_pause"
+      :too_many_combinations => "there can't be more than {most_combinations.with_commas()} "
+        + "combinations of windows, so list fewer offsets or lengths, or allow fewer limits"
     }
   }
 }
@@ -107,7 +115,8 @@ pub fn Learner.new(lengths: [Duration], options: Options = Options {}) -> Learne
     == (lengths.is_empty()
       or lengths.any(length => length <= 0s)
       or options.clock_skew < 0s
-      or not (0s < options.shortest_pause <= options.longest_pause))
+      or not (0s < options.shortest_pause <= options.longest_pause)
+      or (options.most_limits > 1 and count_allowed(lengths, options) > 4_000_000))
   claim if succeeds {
     result.history().is_empty()
       and result.restarts == 0
@@ -138,6 +147,17 @@ pub fn Learner.new(lengths: [Duration], options: Options = Options {}) -> Learne
 
   if options.clock_skew < 0s { fail :negative_skew }
   if not (0s < options.shortest_pause <= options.longest_pause) { fail :invalid_pauses }
+
+  // This comes before the windows are listed, since there may be billions of those alone.
+  if options.most_limits > 1
+      and are_too_many(
+        Set.of(lengths).size,
+        Set.of(options.fixed_offsets).size,
+        options.most_limits,
+      ) {
+    fail :too_many_combinations
+  }
+
   windows = list_windows(lengths, options.fixed_offsets)
   Learner {
     evidence: Evidence.new(windows, options.clock_skew, options.most_limits),
@@ -510,6 +530,20 @@ fn Learner.first_allowed(self, now: Moment) -> Moment {
 }
 
 // The claims above are written in terms of these definitions.
+
+// How many ways there are to choose up to `most_limits` lengths, and one window of each.
+spec fn count_allowed(lengths: [Duration], options: Options) -> Int {
+  n = Set.of(lengths).size
+  kinds = Set.of(options.fixed_offsets).size + 1
+  pairs = if options.most_limits >= 2 { n * (n - 1) * kinds * kinds / 2 } else { 0 }
+  triples = if options.most_limits == 3 {
+    n * (n - 1) * (n - 2) * kinds * kinds * kinds / 6
+  } else {
+    0
+  }
+
+  n * kinds + pairs + triples
+}
 
 // Every acceptance and refusal that has been reported.
 internal spec fn Learner.history(self) -> [Call] { @evidence.ledger.history }

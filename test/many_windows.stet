@@ -7,10 +7,10 @@ const quota = 2
 // The service's days begin at 07:41:13 UTC.
 const day_begins = Moment.epoch() + 7h + 41m + 13s
 
-fn finds_offset(most_limits: LimitCount) -> Bool {
+fn finds_offset(lengths: [Duration], most_limits: LimitCount) -> Bool {
   began = Clock.monotonic()
   fixed_offsets = List.filled_by(86_400, second => second * 1s)
-  var learner = Learner.new([1s, 1m, 1h, 24h], Options { fixed_offsets, most_limits })
+  var learner = Learner.new(lengths, Options { fixed_offsets, most_limits })
 
   for _ in 0..quota { learner.report(day_begins - 2h, 1, :accepted) }
   learner.report(day_begins - 1s, 1, :refused)
@@ -24,7 +24,8 @@ fn finds_offset(most_limits: LimitCount) -> Bool {
   survivors == ["2 per fixed 86400s offset by 27673s"] and room == 1 and elapsed < 10s
 }
 
-// One limit explains these calls, so allowing three mustn't make it try every three windows.
+// One limit explains these calls, so allowing three mustn't make it search for combinations. With
+// this many offsets, three are only allowed for a single length.
 fn main() -> u8 {
-  if finds_offset(1) and finds_offset(3) { 0 } else { 1 }
+  if finds_offset([1s, 1m, 1h, 24h], 1) and finds_offset([24h], 3) { 0 } else { 1 }
 }

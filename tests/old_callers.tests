@@ -22,11 +22,11 @@ test "a caller that knows nothing of sending times still builds and works" {
   expect later == 10 and learner.wait_until == Moment.from_seconds(15)
 }
 
-// It has no `else` arm either.
+// It has no `else` arm either. The owner agreed to break it once, for :too_many_combinations.
 fn is_about_lengths(error: SetupError) -> Bool {
   match error {
     :no_lengths | :length_not_positive(_) => true
-    :negative_skew | :invalid_pauses => false
+    :negative_skew | :invalid_pauses | :too_many_combinations => false
   }
 }
 
