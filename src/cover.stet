@@ -77,12 +77,28 @@ pub fn smallest_covers(reaches: [Reach], refusals: Size, most: LimitCount) -> Li
     is_cover(picks, reaches, refusals) == closes(picks, reaches, open, 0s)
   }
 
-  for count in 1..most + 1 {
+  for count in 1..min(most, count_lengths(reaches)) + 1 {
     found = covers(reaches, open, 0s, count)
     if not found.is_empty() { return found }
   }
 
   []
+}
+
+// Returns how many different lengths there are, from one up to three. A search for more windows
+// than that would find nothing, and could take far longer than trying every allowed combination.
+fn count_lengths(reaches: [Reach]) -> LimitCount {
+  claim every picks: Picks {
+    if picks.size <= 3 and is_rising(picks, reaches, 0s) { picks.size <= result }
+  }
+
+  first = reaches.first() else return 1
+  second = reaches.first_where(reach => reach.length != first.length) else return 1
+  if reaches.all(reach => reach.length == first.length or reach.length == second.length) {
+    2
+  } else {
+    3
+  }
 }
 
 // Returns every way to explain the `open` refusals with `count` windows, all longer than `floor`.
