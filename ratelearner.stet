@@ -455,25 +455,51 @@ pub fn Learner.next_call(self, now: Moment, cost: Cost = 1) -> Plan {
   // Most calls are backed before the pause is over, which saves working out another probe's time.
   if backed is some(plan) and plan.at <= @probing.earliest(start) { return plan }
 
-  var probe = @probing.next_probe(
+  probe = @next_paused_probe(start, cost)
+  if backed is some(plan) and plan.at <= probe { plan } else { Plan { at: probe, is_probe: true } }
+}
+
+// Returns the time for a probe that isn't a trial.
+fn Learner.next_paused_probe(self, start: Moment, cost: Cost) -> Moment {
+  proved require @evidence.ledger.is_current(start)
+  claim result >= start
+  claim every now: Moment {
+    if now >= start {
+      (now >= result) == (@has_paused(now, cost) and not @is_put_off(now, cost))
+    }
+  }
+
+  probe = @probing.next_probe(
     start,
     moved: end => @evidence.clear_of_ends(end),
     possible: () => @evidence.first_possible(start, cost),
   )
 
-  // Otherwise one limit might refuse every probe, and hide that another has been raised.
-  if @probing.turn_end() is some(end)
-      and @evidence.first_test_of(@probing.turn, start, cost) is some(at)
-      and at <= end {
-    probe = max(probe, at)
-  }
-
-  if backed is some(plan) and plan.at <= probe { plan } else { Plan { at: probe, is_probe: true } }
+  // Without turns, one limit might refuse every probe, and hide that another has been raised.
+  end = @probing.turn_end() else return probe
+  in_turn = @evidence.first_test_of(@probing.turn, start, cost) else return probe
+  if in_turn <= end { max(probe, in_turn) } else { probe }
 }
 
 // Plans a safe call or a trial, whichever can come first.
 fn Learner.next_backed_call(self, start: Moment, cost: Cost) -> Plan? {
   proved require @evidence.ledger.is_current(start)
+  claim if result is some(plan) {
+    plan.at >= start and plan.is_probe == not @is_safe_despite_skew(plan.at, cost)
+  }
+
+  claim every now: Moment {
+    if now >= start {
+      (result is some(plan) and now >= plan.at)
+        == (@is_safe_despite_skew(now, cost) or @is_trial_due(now, cost))
+    }
+  }
+
+  claim every later: Moment {
+    if result is some(plan) and later >= plan.at and not plan.is_probe {
+      @is_safe_despite_skew(later, cost)
+    }
+  }
 
   safe = @evidence.first_safe(start, cost)
   if safe == start { return Plan { at: start, is_probe: false } }
@@ -607,20 +633,26 @@ pub spec fn Learner.may_call(self, now: Moment) -> Bool {
   not @is_waiting(now) and @evidence.ledger.is_current(now)
 }
 
-// Whether a call that isn't safe is worth the risk. That takes one pause after the last refusal if
-// some surviving combination might accept it, and otherwise four. If one is sure to, and none was
-// sure of the refused call, the shortest pause will do. That wait is kept clear of fixed windows'
-// ends.
+// Whether a call that isn't safe is worth the risk.
 pub spec fn Learner.is_probe_due(self, now: Moment, cost: Cost) -> Bool {
-  last = @probing.last_refusal else return true
-  if @evidence.is_backed(now, cost) {
-    pause = if @probing.was_backed { @probing.pause } else { @probing.shortest_pause }
-    if now >= @evidence.clear_of_ends(last + pause) { return true }
-  }
+  @is_trial_due(now, cost) or (@has_paused(now, cost) and not @is_put_off(now, cost))
+}
 
+// Whether some surviving combination is sure to accept a call, and the shortest pause is over. It
+// takes a whole pause if one was sure of the refused call too.
+spec fn Learner.is_trial_due(self, now: Moment, cost: Cost) -> Bool {
+  if not @evidence.is_backed(now, cost) { return false }
+  last = @probing.last_refusal else return true
+  pause = if @probing.was_backed { @probing.pause } else { @probing.shortest_pause }
+  now >= @evidence.clear_of_ends(last + pause)
+}
+
+// Whether it's one pause after the last refusal, if some surviving combination might accept a call,
+// and otherwise four. Like a trial's, that wait is kept clear of fixed windows' ends.
+spec fn Learner.has_paused(self, now: Moment, cost: Cost) -> Bool {
+  last = @probing.last_refusal else return true
   pauses = if @evidence.has_chance(now, cost) { 1 } else { 4 }
   now >= @evidence.clear_of_ends(last + min(@probing.pause * pauses, @probing.longest_pause))
-    and not @is_put_off(now, cost)
 }
 
 // Whether a probe would test a length out of turn, and needn't if it waited. That only counts once

@@ -65,14 +65,30 @@ pub fn Combiner.first_ready(self, ready: [Int]) -> Int {
   // There may be millions of covers, but where they're alike, the first is as good as any.
   soonest = first_reached(@reaches, ready)
   var first = Int.max_value()
-  for picks in @covers {
-    var last = Int.min_value()
-    for i in picks { last = max(last, ready[i]) }
+  for done, picks in @covers {
+    invariant every time: Int {
+      if time < Int.max_value() {
+        (time >= first) == any earlier in @covers[..done] {
+          every i in earlier { time >= ready[i] }
+        }
+      }
+    }
+
+    last = last_ready(picks, ready)
     if last <= soonest { return last }
     first = min(first, last)
   }
 
   first
+}
+
+fn last_ready(picks: Picks, ready: [Int]) -> Int {
+  proved require not picks.is_empty() and every i in picks { 0 <= i < ready.size }
+  claim every i in picks { ready[i] <= result } and any i in picks { ready[i] == result }
+
+  var last = ready[picks[0]]
+  for i in picks { last = max(last, ready[i]) }
+  last
 }
 
 // Whether the covers are the right ones for these candidates.

@@ -56,8 +56,18 @@ pub fn first_reached(reaches: [Reach], ready: [Int]) -> Int {
 
   var last = Int.min_value()
   for refusal in 0..reaches[0].explains.size {
+    invariant every picks: Picks {
+      if not picks.is_empty() and is_cover(picks, reaches, reaches[0].explains.size) {
+        any i in picks { ready[i] >= last }
+      }
+    }
+
     var first = Int.max_value()
     for i, reach in reaches {
+      invariant every j in 0..i {
+        if reaches[j].explains.get(refusal) == true { first <= ready[j] }
+      }
+
       if reach.explains.get(refusal) == true { first = min(first, ready[i]) }
     }
 

@@ -387,6 +387,17 @@ pub fn Evidence.first_backed(self, start: Moment, cost: Cost) -> Moment? {
 
   var first = @combiner.first_ready(ready)
   for i, candidate in @candidates {
+    invariant first >= start.micros()
+    invariant every now: Moment {
+      if now >= start {
+        (now.micros() >= first)
+          == (any j in 0..i { @candidates[j].fits() and @is_within(j, now, cost) }
+            or any picks in @combiner.covers {
+              every j in picks { @is_within(j, now, cost) }
+            })
+      }
+    }
+
     if candidate.fits() { first = min(first, ready[i]) }
   }
 
@@ -426,6 +437,10 @@ pub fn Evidence.length_after(self, length: Duration) -> Duration {
 
   var lengths = List<Duration>()
   for i, candidate in @candidates {
+    invariant every other: Duration {
+      lengths.has(other) == any j in 0..i { @survives(j) and @candidates[j].window.length == other }
+    }
+
     if @survives(i) { lengths.push(candidate.window.length) }
   }
 
