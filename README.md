@@ -265,6 +265,9 @@ What's said here about a real service rests on [three assumptions](#where-the-pr
   on, as [Probes](#probes) says.
 - A probe is at least `shortest_pause` after the last refusal, and `next_call` holds no call beyond
   the longest hold that's given there.
+- A call that's within the lower bounds of any one surviving combination isn't held beyond
+  `shortest_pause` plus twice the skew after a refusal, whatever else survives, unless the refused
+  call was within some such bounds too. Waits and a clock that's behind still hold it.
 
 **The room**
 - It's just what [Sizing a batch](#sizing-a-batch) defines it to be, and it's 0 in the three cases

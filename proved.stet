@@ -1,7 +1,7 @@
 // Laws that tie several of the Learner's calls together, as a user would make them. This file is
 // only here for its proofs, and the package's users can't import it.
 
-import ./ratelearner { Cost, Learner, Plan, Quota, Window }
+import ./ratelearner { Combination, Cost, Learner, Plan, Quota, Window }
 import ./src/combination { all_have_room }
 import ./src/evidence
 import ./src/ledger {
@@ -309,4 +309,25 @@ pub proof fn delay_is_needed(learner: Learner, now: Moment, cost: Cost, sooner: 
   } by {
     ledger.worst_load_can_happen(calls, sooner, survivor.window, skew)
   }
+}
+
+// A wrong survivor doesn't set the pace. Take any surviving combination, such as the real one.
+// However long the pause has grown, a call that's within its lower bounds isn't held.
+pub proof fn other_survivors_hold_no_call(
+  learner: Learner,
+  real: Combination,
+  now: Moment,
+  cost: Cost,
+) {
+  require learner.combinations().has(real)
+  require learner.may_call(now) and learner.is_past_plain_refusal(now)
+  require every limit in real.limits {
+    ledger.worst_load_of(learner.history(), limit.window, now, learner.clock_skew()) + cost
+      <= limit.lower
+  }
+
+  claim learner.next_call(now, cost).at == now
+
+  prove learner.is_backed(now, cost)
+  prove learner.is_probe_due(now, cost)
 }

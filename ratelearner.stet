@@ -331,7 +331,7 @@ pub fn Learner.report(
     == if succeeds and outcome is :refused { some(at) } else { old @probing.last_refusal }
   claim @probing.was_backed
     == if succeeds and outcome is :refused {
-      (old self).evidence.is_backed(reported.sent, cost)
+      (old self).is_backed(reported.sent, cost)
     } else {
       old @probing.was_backed
     }
@@ -633,6 +633,18 @@ pub spec fn Learner.may_call(self, now: Moment) -> Bool {
   not @is_waiting(now) and @evidence.ledger.is_current(now)
 }
 
+// Whether some surviving combination is sure to accept a call.
+internal spec fn Learner.is_backed(self, now: Moment, cost: Cost) -> Bool {
+  @evidence.is_backed(now, cost)
+}
+
+// Whether the last refusal was of a call that no surviving combination was sure of, and came at
+// least the shortest pause and twice the skew before `now`.
+internal spec fn Learner.is_past_plain_refusal(self, now: Moment) -> Bool {
+  last = @probing.last_refusal else return false
+  not @probing.was_backed and now >= last + @probing.shortest_pause + @clock_skew() + @clock_skew()
+}
+
 // Whether a call that isn't safe is worth the risk.
 pub spec fn Learner.is_probe_due(self, now: Moment, cost: Cost) -> Bool {
   @is_trial_due(now, cost) or (@has_paused(now, cost) and not @is_put_off(now, cost))
@@ -641,7 +653,7 @@ pub spec fn Learner.is_probe_due(self, now: Moment, cost: Cost) -> Bool {
 // Whether some surviving combination is sure to accept a call, and the shortest pause is over. It
 // takes a whole pause if one was sure of the refused call too.
 spec fn Learner.is_trial_due(self, now: Moment, cost: Cost) -> Bool {
-  if not @evidence.is_backed(now, cost) { return false }
+  if not @is_backed(now, cost) { return false }
   last = @probing.last_refusal else return true
   pause = if @probing.was_backed { @probing.pause } else { @probing.shortest_pause }
   now >= @evidence.clear_of_ends(last + pause)

@@ -97,6 +97,12 @@ pub fn Evidence.combinations(self) -> List<Combination> {
     if @knowledge().is_surviving(windows) { result.any(found => found.windows() == windows) }
   }
 
+  // Each is a candidate that fits by itself, or has the windows and lower bounds of a cover.
+  claim every found in result {
+    any candidate in @candidates { candidate.fits() and found.limits == [candidate] }
+      or any picks in @combiner.covers { @has_lower_bounds(found, picks) }
+  }
+
   if @combiner.covers.is_empty() {
     fitting = @candidates.filter(candidate => candidate.fits())
     singles = fitting.map(candidate => Combination { limits: [candidate] })
@@ -109,8 +115,17 @@ pub fn Evidence.combinations(self) -> List<Combination> {
   several
 }
 
+pub spec fn Evidence.has_lower_bounds(self, found: Combination, picks: Picks) -> Bool {
+  found.limits.size == picks.size and every k, i in picks {
+    @candidates.get(i) is some(candidate)
+      and found.limits[k].window == candidate.window
+      and found.limits[k].lower == candidate.lower
+  }
+}
+
 fn Evidence.combination(self, picks: Picks) -> Combination {
   proved require @combiner.covers.has(picks)
+  claim @has_lower_bounds(result, picks)
   claim result.windows() == windows_at(picks, @candidates) and @knowledge().describes(result)
 
   proof cover_is_choice(@knowledge(), picks)
