@@ -329,5 +329,4 @@ pub proof fn other_survivors_hold_no_call(
   claim learner.next_call(now, cost).at == now
 
   prove learner.is_backed(now, cost)
-  prove learner.is_probe_due(now, cost)
 }

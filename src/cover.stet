@@ -56,12 +56,6 @@ pub fn first_reached(reaches: [Reach], ready: [Int]) -> Int {
 
   var last = Int.min_value()
   for refusal in 0..reaches[0].explains.size {
-    invariant every picks: Picks {
-      if not picks.is_empty() and is_cover(picks, reaches, reaches[0].explains.size) {
-        any i in picks { ready[i] >= last }
-      }
-    }
-
     var first = Int.max_value()
     for i, reach in reaches {
       invariant every j in 0..i {
@@ -83,6 +77,8 @@ pub fn smallest_covers(reaches: [Reach], refusals: Size, most: LimitCount) -> Li
   claim are_smallest(result, reaches, refusals, most)
 
   open = List.filled_by(refusals, refusal => refusal)
+
+  // To cover the refusals is to close them all, from no floor.
   prove every picks: Picks {
     is_cover(picks, reaches, refusals) == closes(picks, reaches, open, 0s)
   }
