@@ -29,7 +29,8 @@ None.
 14. Probes stay rare: none comes within the shortest pause of a refusal, and a settled learner is
     refused only about once in each longest pause.
 15. A wrong survivor doesn't set my pace for good. A call that some surviving combination is sure to
-    accept waits only for the shortest pause, unless the last refusal was of such a call too.
+    accept waits for at most four of the shortest pauses, and the skew, unless the last refusal was
+    of such a call too.
 16. Apart from a wait or a clock that's behind, no call is held beyond twice the longest pause after
     the last refusal, or the longest pause plus twice the skew if that's more.
 17. With more than one limit allowed, I can't make a learner that has more than 4,000,000 allowed

@@ -163,14 +163,15 @@ combination, however the skew falls. If it's within none, it comes anyway after 
 quota settles down to one refusal every 10 to 20 minutes, as long as the learner doesn't start over.
 
 **Trials.** A probe that's within all the *lower* bounds of some one surviving combination is a
-*trial*. Either it's accepted, or it rules that combination out. So after a refusal it waits only
-for `shortest_pause`, and a wrong survivor doesn't set your pace. But if the refused call was itself
-within a surviving combination's lower bounds, trials wait for one whole pause.
+*trial*. Either it's accepted, or it rules that combination out. So once the pause is more than four
+times `shortest_pause`, a trial waits only for `shortest_pause`, and a wrong survivor doesn't set
+your pace. But if the refused call was itself within a surviving combination's lower bounds, trials
+wait for one whole pause.
 
-**Turns.** Each refusal passes the turn to the next longer surviving length, or from the longest back
-to the shortest. Once four pauses reach `longest_pause`, a probe that isn't a trial is put off until
-it's safe under the survivors of all the other lengths, so that one limit can't hide a raise of
-another. It's only put off if that time comes within two longest pauses of the last refusal.
+**Turns.** Each refusal passes the turn to the next longer surviving length, or from the longest
+back to the shortest. Once four pauses reach `longest_pause`, a probe that isn't a trial is put off
+until it's safe under the survivors of all the other lengths, so that one limit doesn't hide a raise
+of another. It's only put off if that time comes within twice `longest_pause` of the last refusal.
 
 **Ends of windows.** A call within `clock_skew` of the end of a fixed window can't raise that
 window's lower bound. So if the shortest pause, one pause or four would end there, and the window
@@ -265,9 +266,9 @@ What's said here about a real service rests on [three assumptions](#where-the-pr
   on, as [Probes](#probes) says.
 - A probe is at least `shortest_pause` after the last refusal, and `next_call` holds no call beyond
   the longest hold that's given there.
-- A call that's within the lower bounds of any one surviving combination isn't held beyond
-  `shortest_pause` plus twice the skew after a refusal, whatever else survives, unless the refused
-  call was within some such bounds too. Waits and a clock that's behind still hold it.
+- A call that's within the lower bounds of any one surviving combination isn't held beyond four
+  times `shortest_pause` plus twice the skew after a refusal, unless the refused call was within
+  some such bounds too. A wait, or a clock that's behind the reports, still holds it.
 
 **The room**
 - It's just what [Sizing a batch](#sizing-a-batch) defines it to be, and it's 0 in the three cases

@@ -124,6 +124,7 @@ pub fn Learner.new(lengths: [Duration], options: Options = Options {}) -> Learne
       and result.limit_count() == 1
       and result.wait_until is none
       and result.probing.last_refusal is none
+      and result.probing.turn == 0s
       and result.probing.pause == options.shortest_pause
   }
 
@@ -380,7 +381,7 @@ pub fn Learner.report(
   if cost > Int.max_value() - @evidence.ledger.spent { fail :total_cost_too_large }
 
   is_lucky = call.is_accepted and @evidence.would_raise_bound(at, cost)
-  is_unlucky = not call.is_accepted and @evidence.first_backed(call.sent, cost) == call.sent
+  was_backed = not call.is_accepted and @evidence.first_backed(call.sent, cost) == call.sent
   limit_count = @evidence.limit_count()
   spec before = @evidence
   spec is_miss = not call.is_accepted and @is_safe_despite_skew(call.sent, cost)
@@ -395,7 +396,7 @@ pub fn Learner.report(
   moves_on = @evidence.limit_count() > limit_count
   if starts_over { @restarts += 1 }
   if not call.is_accepted {
-    @probing.note_refusal(at, was_backed: is_unlucky, turn: @evidence.length_after(@probing.turn))
+    @probing.note_refusal(at, was_backed, turn: @evidence.length_after(@probing.turn))
   }
 
   if is_lucky or starts_over or moves_on { @probing.note_surprise() }
@@ -639,10 +640,11 @@ internal spec fn Learner.is_backed(self, now: Moment, cost: Cost) -> Bool {
 }
 
 // Whether the last refusal was of a call that no surviving combination was sure of, and came at
-// least the shortest pause and twice the skew before `now`.
+// least four of the shortest pauses and twice the skew before `now`.
 internal spec fn Learner.is_past_plain_refusal(self, now: Moment) -> Bool {
   last = @probing.last_refusal else return false
-  not @probing.was_backed and now >= last + @probing.shortest_pause + @clock_skew() + @clock_skew()
+  not @probing.was_backed
+    and now >= last + @probing.shortest_pause * 4 + @clock_skew() + @clock_skew()
 }
 
 // Whether a call that isn't safe is worth the risk.
@@ -651,11 +653,13 @@ pub spec fn Learner.is_probe_due(self, now: Moment, cost: Cost) -> Bool {
 }
 
 // Whether some surviving combination is sure to accept a call, and the shortest pause is over. It
-// takes a whole pause if one was sure of the refused call too.
+// takes a whole pause if one was sure of the refused call too, or the pause is at most four of
+// those.
 spec fn Learner.is_trial_due(self, now: Moment, cost: Cost) -> Bool {
   if not @is_backed(now, cost) { return false }
   last = @probing.last_refusal else return true
-  pause = if @probing.was_backed { @probing.pause } else { @probing.shortest_pause }
+  is_short = @probing.pause <= @probing.shortest_pause * 4
+  pause = if @probing.was_backed or is_short { @probing.pause } else { @probing.shortest_pause }
   now >= @evidence.clear_of_ends(last + pause)
 }
 

@@ -169,6 +169,13 @@ test "a probe that some survivor is sure of waits only for the shortest pause" {
   expect with_an_unknown_offset().next_call(after(0s)) == probe_at(60500ms)
 }
 
+test "it waits out a pause of four times the shortest" {
+  var learner = Learner.new([1m])
+  learner.report(after(30s), 1, :accepted)
+  for elapsed in [31s, 32s, 59s] { learner.report(after(elapsed), 1, :refused) }
+  expect learner.next_call(after(59s)) == probe_at(63s)
+}
+
 test "it waits for a whole pause if a survivor was just wrong about one" {
   var learner = with_an_unknown_offset()
   learner.report(after(119s), 1, :refused)

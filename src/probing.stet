@@ -43,9 +43,11 @@ pub fn Probing.note_refusal(edit self, at: Moment, was_backed: Bool, turn: Durat
 pub fn Probing.note_surprise(edit self) { @pause = @shortest_pause }
 
 // How long trials wait after the last refusal. If that was a trial's, they wait like other probes,
-// or a thousand survivors could bring a thousand refusals in a row.
+// or a thousand survivors could bring a thousand refusals in a row. They wait out a short pause
+// too, since skipping it gains little, and brings more refusals while the learner keeps starting
+// over.
 pub fn Probing.trial_pause(self) -> Duration {
-  if @was_backed { @pause } else { @shortest_pause }
+  if @was_backed or @pause <= @shortest_pause * 4 { @pause } else { @shortest_pause }
 }
 
 // Returns the latest time to which a probe may be put off, so that it tests just the length whose

@@ -90,6 +90,13 @@ test "listing wrong windows beside the real one costs little of the quota" {
   expect run.call_for(1h).refused <= 7 and run.learner.restarts == 0
 }
 
+test "a short window that isn't listed still gets two thirds of its quota" {
+  learner = Learner.new([1s, 10s, 1m, 1h], Options { clock_skew: 50ms })
+  limits: List<Service> = [service(5, 2s, :sliding)]
+  var run = Run { learner, limits, fastest: 20ms, slowest: 80ms, has_retry_after: false }
+  expect run.call_for(10h).accepted * 3 >= 2 * 5 * (10h / 2s)
+}
+
 fn several_limits(limits: [Service], fastest: Duration, slowest: Duration) -> Run {
   options = Options { clock_skew: 50ms, most_limits: limits.size }
   learner = Learner.new([1s, 10s, 1m, 1h], options)

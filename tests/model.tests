@@ -263,7 +263,8 @@ fn Model.check_plan(self, learner: Learner, now: Int, cost: Int) {
       combinations.any(limits => { limits.all(limit => @verdicts([limit], at, cost).has(true)) })
 
     wait = if has_chance { @pause } else { min(4 * @pause, longest_pause) }
-    trial_wait = if @refused_call_was_backed { @pause } else { shortest_pause }
+    skips_pause = @pause > 4 * shortest_pause and not @refused_call_was_backed
+    trial_wait = if skips_pause { shortest_pause } else { @pause }
     is_trial = @is_backed(combinations, at, cost) and at >= @moved(survivors, last + trial_wait)
     is_put_off = 4 * @pause >= longest_pause
       and in_turn is some(later)
