@@ -21,7 +21,7 @@ None.
 8. With a clock skew, my calls are paced as if each fixed window might end that much sooner or
    later, and are held no longer than that needs.
 9. Each survivor is a window that I listed, and appears once. So does each surviving combination.
-10. While one limit explains everything, `most_limits` changes no answer.
+10. While one limit explains everything, `most_limits` changes none of a learner's answers.
 11. A learner that has settled gets no slower or larger as its refusals pile up.
 12. A call that costs from 1 up to the room, made at that time, is safe under every survivor.
 13. Asking for the room can't fail, and changes no other answer. It takes about as long as asking for
@@ -39,8 +39,7 @@ None.
 ## Other rules
 - A combination is from one to `most_limits` listed windows, all of different lengths. Its quotas
   explain an acceptance if they all do, and a refusal if at least one does.
-- `most_limits` is 1, 2 or 3 by its type. There's no `SetupError` for another number, since a new
-  case would stop users' matches from building.
+- `most_limits` is 1, 2 or 3 by its type, so there's no `SetupError` for another number.
 - A limit's bounds in a combination are the quotas that it can have with some quotas for the others.
   The upper bounds needn't all be possible at once, but probes are timed as if they were.
 - Moving on to more windows keeps the evidence and the count of restarts. Starting over goes back to

@@ -117,18 +117,18 @@ took 20 to 80 ms.
 
 **Time.** This is the mean time to plan and report a call over the first six hours, with every hour
 of the day as an offset, in five runs. Those 24 offsets all give the same windows, which makes for
-the most combinations. With one offset, a call took 1 to 2 µs.
+the most combinations. With one offset, a call took about 1 µs.
 
 | The service's limits | `most_limits` | Combinations left | Mean | Slowest call |
 |-|-|-|-|-|
-| 100 a minute, sliding | 1 or 3 | 1 | 8 to 9 µs | under 1 ms |
-| 5 a second and 100 a minute, sliding | 2 | 1 | 9 to 12 µs | under 1 ms |
-| The same, fixed | 2 | 576 | 15 to 18 µs | under 1 ms |
-| Those and 2,000 an hour, sliding | 3 | up to 25 | 9 to 15 µs | 4 ms |
-| The same, fixed | 3 | up to 14,400 | 19 to 44 µs | 9 ms |
+| 100 a minute, sliding | 1 or 3 | 1 | 6 to 8 µs | 2 ms |
+| 5 a second and 100 a minute, sliding | 2 | 1 | 8 to 9 µs | 1 ms |
+| The same, fixed | 2 | 576 | 11 to 12 µs | 2 ms |
+| Those and 2,000 an hour, sliding | 3 | 1 | 7 µs | 1 ms |
+| The same, fixed | 3 | 13,824 | 27 to 30 µs | 2 ms |
 
 Refusals that add nothing aren't kept. Over four months and 17,000 refusals, the last of those took
-17 to 20 µs a call in each month, and the program's peak stayed at 3.4 MB.
+13 µs a call in each month, and the program's peak stayed at 2.3 MB.
 
 **A limit that isn't listed.** The option doesn't find it. The learner goes on starting over, and
 may show a combination for a service that has one limit. It used about as much of the quota or a
@@ -137,20 +137,35 @@ two hours, with the default offset.
 
 | The service's limit | `most_limits` | Quota used | Refusals | Not probes | Restarts |
 |-|-|-|-|-|-|
-| 100 per sliding 30s | 1 | 54 to 57% | 115 to 229 | 4 to 11 | 13 to 36 |
-| | 2 or 3 | 53 to 57% | 137 to 213 | 5 to 8 | 13 to 39 |
-| 100 per fixed 30s | 1 | 94 to 100% | 82 to 424 | 6 to 44 | 12 to 95 |
-| | 2 | 88 to 98% | 226 to 576 | 20 to 59 | 35 to 102 |
-| | 3 | 90 to 99% | 268 to 604 | 25 to 66 | 40 to 102 |
-| 5 per sliding 2s | 1 | 66 to 76% | 445 to 1,349 | 155 to 543 | 213 to 729 |
-| | 2 | 64 to 72% | 487 to 1,192 | 155 to 393 | 129 to 331 |
-| | 3 | 61 to 70% | 238 to 782 | 54 to 217 | 48 to 166 |
+| 100 per sliding 30s | 1 | 54 to 57% | 122 to 200 | 4 to 10 | 15 to 26 |
+| | 2 or 3 | 54 to 57% | 146 to 236 | 5 to 10 | 16 to 32 |
+| 100 per fixed 30s | 1 | over 99% | 61 to 406 | 3 to 36 | 8 to 83 |
+| | 2 or 3 | 90 to 98% | 270 to 577 | 25 to 60 | 42 to 104 |
+| 5 per sliding 2s | 1 | 69 to 78% | 538 to 1,641 | 197 to 680 | 260 to 895 |
+| | 2 | 63 to 73% | 473 to 1,061 | 162 to 346 | 129 to 289 |
+| | 3 | 61 to 67% | 344 to 1,006 | 86 to 268 | 70 to 205 |
 
 ## The cap
 With `most_limits` above 1, `Learner.new` fails with `:too_many_combinations` if there are more than
 **4,000,000** allowed combinations, of all sizes together. Each length has one sliding window, and a
 fixed one for each offset. A length or an offset that's listed twice counts once. If you meet the
 cap, list fewer offsets or lengths, or allow fewer limits.
+
+These setups are just under it. Each figure is the worst from runs of a minute or so, against
+services that leave the most combinations, or that make the learner search again and again. The
+memory is the whole program's peak.
+
+| Lengths | Offsets | Limits | Slowest `report` | Slowest `next_call` | Memory |
+|-|-|-|-|-|-|
+| 1 | 3,999,999 | 3 | 1.3 s | 0.5 s | 660 MB |
+| 2 | 1,998 | 2 or 3 | 0.3 s | 0.4 s | 450 MB |
+| 3 | 156 | 3 | 0.5 s | 0.7 s | 430 MB |
+| 4 | 96 | 3 | 0.2 s | 0.3 s | 190 MB |
+| 288 | 0 | 3 | 1.8 s | under 1 ms | under 15 MB |
+| 2,827 | 0 | 2 | 0.9 s | under 1 ms | under 15 MB |
+
+So the worst call took 1.8 s. The worst memory was **780 MB**, when `combinations()` listed the
+third row's 3.8 million. With one limit there's no cap.
 
 ## Probes
 Until the first refusal nothing is held back, and each call that goes beyond what has been seen is a
@@ -182,6 +197,22 @@ several such ends it takes the latest, and it's moved only once. That doesn't af
 20 minutes by default, or `longest_pause` plus twice the skew if that's more. Only a wait that the
 service asked for, or a clock that's behind the reports, holds one for longer.
 
+With the default pauses and 5 calls a second, a raise of 100 a minute to 200 was noticed within 29
+minutes in each of 1,000 runs, fixed or sliding, with or without Retry-After.
+
+### What probes can't do
+- **Tell survivors apart that always run out together.** If your calls only just fill a sliding
+  minute, it may never be full after a quiet second, so "1 per sliding 1s" may survive for good.
+  `next_call` still uses about 98% of the quota, but marks most calls as probes, and `room` and
+  `next_safe_call` keep to the slower pace.
+- **Learn more than the timing shows.** If answers are slow or the skew is large beside the *real*
+  window, its lower bound stays under its quota. See [Delay and skew](#delay-and-skew).
+- **Notice a raise of a limit that isn't holding you back.** A probe only tests a limit that you've
+  filled at some time in its turn. A raised hourly quota took up to an hour. A raised shorter limit,
+  while a longer sliding one set the pace, could take hours, and with three sliding limits it was
+  often still unnoticed after ten.
+- **Notice anything during a wait** that the service asked for, or while you make no calls.
+
 ## Delay and skew
 The service may have judged a call at any moment from its sending to its answer, and for a fixed
 window, up to `clock_skew` sooner or later still. A quota is kept if some such timing explains each
@@ -194,21 +225,22 @@ over, and only probes were refused.
 
 | `clock_skew` | Sliding: quota used | Refusals | Fixed: quota used | Refusals |
 |-|-|-|-|-|
-| `0s` | 86 to 87% | 13 to 14 | over 99% | 13 to 14 |
-| `50ms` | 86 to 87% | 13 to 14 | 99% | 13 to 15 |
-| `300ms`, with the clocks up to 200 ms apart | 81 to 87% | 13 to 22 | 66 to 73% | 13 to 26 |
-| `500ms` | 36% | 13 | 22 to 27% | 13 to 16 |
-| `1s` | 33% | 13 to 14 | 14 to 18% | 13 to 15 |
+| `0s` | 86% | 13 | over 99% | 13 to 14 |
+| `50ms` | 86% | 13 to 14 | 99% | 13 to 14 |
+| `300ms`, with the clocks up to 200 ms apart | 86% | 13 to 20 | 66 to 73% | 13 to 23 |
+| `500ms` | 86% | 13 | 24 to 26% | 13 to 15 |
+| `1s` | 86% | 13 | 16 to 19% | 13 to 17 |
 
 - Delay costs a sliding window about one answer's time in each length, since a call is paced from
   the answers to the earlier ones.
 - Keep `clock_skew` well under half of your shortest length, and don't raise it to cover slow
   answers. At half or more, no two calls are ever known to have shared that fixed window, so its
   lower bound stays at the cost of one call. While it survives, it holds safe calls to that pace,
-  even if the real window slides. It gets worse as probes get rarer: over ten hours with `500ms`,
-  11 to 13% of the quota was used. Limits of 100 and 300 a minute lost under 1% to a skew of `1s`.
+  and if it's the real window, trials don't help. That gets worse as probes get rarer: over ten
+  hours with `500ms`, 12% of a fixed quota was used. Limits of 100 and 300 a minute lost under 1% to
+  a skew of `1s`.
 - Without sending times, slow answers rule out the real limit again and again. With no skew, those
-  runs started over up to 126 times and had up to 297 refusals, and some weren't probes.
+  runs started over up to 145 times and had up to 333 refusals, and some weren't probes.
 
 ## Limits
 - Use one learner for each quota, make one call at a time, and report them all. It knows nothing of
@@ -223,8 +255,7 @@ over, and only probes were refused.
 - Time is in proportion to the candidates. With four lengths and every minute of the day as an
   offset, each call took up to 1 ms.
 - Once one limit isn't enough, time and memory can grow as the square of the offsets, or with three
-  limits as the cube. With 96 offsets that all give the same windows, three fixed limits left
-  884,736 combinations, and took 190 MB and 1.8 ms a call. List only the offsets that you need.
+  limits as the cube, up to [the cap](#the-cap). List only the offsets that you need.
 
 ## What's proved
 - A quota *explains* an acceptance or a refusal if some timing of that call and the earlier ones
@@ -238,6 +269,8 @@ over, and only probes were refused.
 What's said here about a real service rests on [three assumptions](#where-the-proofs-stop).
 
 **Learning**
+- `Learner.new` fails just when there's no length, a length or an option is out of range, or it's
+  over the cap. That goes by a formula for the number of combinations, which is only tested.
 - There's always a surviving combination. The list has just the allowed ones that fit with the
   fewest windows, each once. Each limit's bounds hold exactly the quotas that it can have in that
   combination, even though the learner doesn't store every call.
@@ -297,10 +330,9 @@ Also:
 
 ## What's only tested
 - That the learner finds a service's limits, uses nearly all of its quota, is seldom refused and
-  follows a change is tested against simulated services. They and a slow model have their own
-  definitions of the windows. The figures in this file were only measured.
-- That the default with no skew answers as it did before there was `most_limits`, and that the
-  option changes nothing while one limit is enough.
+  notices a raise within an hour is tested against simulated services. They and a slow model have
+  their own definitions of the windows. The figures in this file were only measured.
+- That `most_limits` changes no answer while one limit is enough.
 - That the loop in [Sizing a batch](#sizing-a-batch) sends ten minutes' worth of items within
   fifteen, with quotas from 1 to millions.
 - The defaults, the order of the survivors, which error a failure gives, and all the messages.
