@@ -1,16 +1,13 @@
 import random
-
-fn after(elapsed: Duration) -> Moment { Moment.epoch() + elapsed }
-
-fn Learner.summary(self) -> Text { @survivors().map(survivor => "{survivor}").join(", ") }
+import ./tests/helpers { after, probe_at, safe_at, see, sliding, start, survivors }
 
 fn Learner.learned(self) -> (List<Candidate>, Int, Moment?) {
   (@survivors(), @evidence.ledger.spent, @evidence.ledger.latest)
 }
 
 test "each length gets a sliding candidate and a fixed one for each offset" {
-  expect Learner.new([1s, 1s]).summary() == "at least 0 per sliding 1s, at least 0 per fixed 1s"
-  expect Learner.new([1m], Options { fixed_offsets: [] }).summary() == "at least 0 per sliding 60s"
+  expect survivors(Learner.new([1s, 1s])) == "at least 0 per sliding 1s, at least 0 per fixed 1s"
+  expect survivors(Learner.new([1m], Options { fixed_offsets: [] })) == "at least 0 per sliding 60s"
   expect Learner.new([1m], Options { fixed_offsets: [0s, 30s] }).survivors().size == 3
 }
 
@@ -32,58 +29,51 @@ test "the lengths are checked" {
 // Two calls were accepted and one refused, 50 seconds into a minute.
 fn after_a_burst() -> Learner {
   var learner = Learner.new([1s, 1m])
-  for outcome in [Outcome.accepted, :accepted, :refused] { learner.report(after(50s), 1, outcome) }
+  for outcome in [Outcome.accepted, :accepted, :refused] { see(edit learner, outcome, 50s) }
   learner
 }
 
 test "reports narrow the candidates down, until nothing fits" {
   var learner = after_a_burst()
   expect learner.survivors().all(survivor => survivor.lower == 2 and survivor.upper == 2)
-  learner.report(after(51s), 1, :refused)
-  expect learner.summary() == "2 per sliding 60s, 2 per fixed 60s"
-  learner.report(after(60s), 1, :refused)
-  expect learner.summary() == "2 per sliding 60s" and learner.restarts == 0
-  learner.report(after(61s), 1, :accepted)
+  see(edit learner, :refused, 51s)
+  expect survivors(learner) == "2 per sliding 60s, 2 per fixed 60s"
+  see(edit learner, :refused, 60s)
+  expect survivors(learner) == "2 per sliding 60s" and learner.restarts == 0
+  see(edit learner, :accepted, 61s)
   expect learner.survivors().size == 4 and learner.restarts == 1
 }
 
 test "an unrelated error changes nothing, whenever it comes" {
   var learner = after_a_burst()
-  learner.report(after(each(0s, 50s, 1000h)), each(1, Int.max_value()), :unrelated_error)
+  see(edit learner, :unrelated_error, each(0s, 50s, 1000h), cost: each(1, Int.max_value()))
   expect learner.learned() == after_a_burst().learned()
 }
 
 test "a report that's late or too large fails, and changes nothing" {
   var learner = after_a_burst()
   outcome = each(Outcome.accepted, :refused)
-  expect learner.report(after(49s), 1, outcome) fails :out_of_order(after(50s))
-  expect learner.report(after(50s), Int.max_value() - 1, outcome) fails :total_cost_too_large
+  expect see(edit learner, outcome, 49s) fails :out_of_order(after(50s))
+  expect see(edit learner, outcome, 50s, cost: Int.max_value() - 1) fails :total_cost_too_large
   expect learner.learned() == after_a_burst().learned()
 }
 
-// Reports a call that costs 1, with both of its times.
-fn Learner.see(edit self, outcome: Outcome, sent: Duration, answered: Duration) {
-  @report(after(answered), 1, outcome, sent: after(sent))
-}
-
-fn one_sliding(length: Duration) -> Learner { Learner.new([length], Options { fixed_offsets: [] }) }
-
 test "a call that's sent after its own answer, or before the last one, teaches nothing" {
-  var learner = one_sliding(1s)
-  learner.see(:accepted, 0s, 1s)
-  expect learner.report(after(2s), 1, :refused, 5s, sent: after(3s)) fails :out_of_order(after(3s))
-  expect learner.see(:accepted, 500ms, 2s) fails :out_of_order(after(1s))
-  learner.see(:unrelated_error, 3s, 2s)
-  expect learner.summary() == "at least 1 per sliding 1s"
+  var learner = sliding([1s])
+  see(edit learner, :accepted, 1s, sent: 0s)
+  expect see(edit learner, :refused, 2s, wait: 5s, sent: 3s) fails :out_of_order(after(3s))
+  expect see(edit learner, :accepted, 2s, sent: 500ms) fails :out_of_order(after(1s))
+  see(edit learner, :unrelated_error, 2s, sent: 3s)
+  expect survivors(learner) == "at least 1 per sliding 1s"
   expect learner.next_call(after(2s)) == safe_at(7s)
 }
 
 test "a call may be sent just as the last one is answered" {
   outcome = each(Outcome.accepted, :refused)
-  var learner = one_sliding(1s)
-  learner.see(outcome, 0s, 1s)
-  expect learner.see(outcome, 1s - 1us, 2s) fails :out_of_order(after(1s))
-  expect learner.see(outcome, 1s, 2s) succeeds
+  var learner = sliding([1s])
+  see(edit learner, outcome, 1s, sent: 0s)
+  expect see(edit learner, outcome, 2s, sent: 1s - 1us) fails :out_of_order(after(1s))
+  expect see(edit learner, outcome, 2s, sent: 1s) succeeds
 }
 
 test "a safe call waits for the slowest survivor" {
@@ -92,8 +82,8 @@ test "a safe call waits for the slowest survivor" {
   expect learner.next_safe_call(after(200s), 2) == after(200s)
 
   // This rules out the sliding minute.
-  learner.report(after(51s), 1, :refused)
-  learner.report(after(60s), 1, :accepted)
+  see(edit learner, :refused, 51s)
+  see(edit learner, :accepted, 60s)
   expect learner.next_safe_call(after(60s)) == after(60s)
   expect learner.next_safe_call(after(60s), 2) == after(120s)
 }
@@ -105,20 +95,20 @@ test "no call is safe if it costs more than has ever been accepted" {
 
 test "a wait is honored whatever the outcome, and a shorter one doesn't cancel it" {
   var learner = after_a_burst()
-  learner.report(after(50s), 1, each(Outcome.all), wait: 1h)
-  learner.report(after(50s), 1, :unrelated_error, wait: each(-1h, 0s, 1s))
+  see(edit learner, each(Outcome.all), 50s, wait: 1h)
+  see(edit learner, :unrelated_error, 50s, wait: each(-1h, 0s, 1s))
   expect learner.next_safe_call(after(50s)) == after(1h + 50s)
 }
 
 test "a wait is honored even if its report fails" {
   var learner = after_a_burst()
-  expect learner.report(after(0s), 1, :refused, wait: 1h) fails :out_of_order(_)
+  expect see(edit learner, :refused, 0s, wait: 1h) fails :out_of_order(_)
   expect learner.next_safe_call(after(50s)) == after(1h)
 }
 
 test "a clock that has gone back is waited for" {
   var learner = after_a_burst()
-  learner.report(after(200s), 1, :accepted)
+  see(edit learner, :accepted, 200s)
   expect learner.next_safe_call(after(0s)) == after(200s)
 }
 
@@ -129,9 +119,6 @@ test "no call is safe if its window outlasts the last Moment" {
   expect learner.next_safe_call(last) is none
 }
 
-fn safe_at(elapsed: Duration) -> Plan { Plan { at: after(elapsed), is_probe: false } }
-fn probe_at(elapsed: Duration) -> Plan { Plan { at: after(elapsed), is_probe: true } }
-
 test "the pauses are checked" {
   expect Learner.new([1s], Options { shortest_pause: each(0s, -1s, 11m) }) fails :invalid_pauses
 }
@@ -140,7 +127,7 @@ test "until a call is refused, none is held back" {
   var learner = Learner.new([1s])
   for _ in 0..5 {
     expect learner.next_call(after(0s)) == probe_at(0s)
-    learner.report(after(0s), 1, :accepted)
+    see(edit learner, :accepted, 0s)
   }
 
   expect learner.next_call(after(1s), 5) == safe_at(1s)
@@ -150,18 +137,18 @@ test "until a call is refused, none is held back" {
 test "each probe comes when the next survivor would allow it" {
   var learner = after_a_burst()
   expect learner.next_call(after(50s)) == probe_at(51s)
-  learner.report(after(51s), 1, :refused)
-  learner.report(after(55s), 1, :refused)
+  see(edit learner, :refused, 51s)
+  see(edit learner, :refused, 55s)
   expect learner.next_call(after(55s)) == probe_at(60s)
-  for elapsed in [60s, 80s] { learner.report(after(elapsed), 1, :refused) }
+  for elapsed in [60s, 80s] { see(edit learner, :refused, elapsed) }
   expect learner.next_call(after(80s)) == safe_at(110s)
 }
 
 // One call an hour is allowed, and the hours may begin at any minute. The pause has grown to 8s.
 fn with_an_unknown_offset() -> Learner {
   var learner = Learner.new([1h], Options { fixed_offsets: List.filled_by(60, n => n * 1m) })
-  learner.report(after(0s), 1, :accepted)
-  for elapsed in [1s, 2s, 4s, 59500ms] { learner.report(after(elapsed), 1, :refused) }
+  see(edit learner, :accepted, 0s)
+  for elapsed in [1s, 2s, 4s, 59500ms] { see(edit learner, :refused, elapsed) }
   learner
 }
 
@@ -171,14 +158,14 @@ test "a probe that some survivor is sure of waits only for the shortest pause" {
 
 test "it waits out a pause of four times the shortest" {
   var learner = Learner.new([1m])
-  learner.report(after(30s), 1, :accepted)
-  for elapsed in [31s, 32s, 59s] { learner.report(after(elapsed), 1, :refused) }
+  see(edit learner, :accepted, 30s)
+  for elapsed in [31s, 32s, 59s] { see(edit learner, :refused, elapsed) }
   expect learner.next_call(after(59s)) == probe_at(63s)
 }
 
 test "it waits for a whole pause if a survivor was just wrong about one" {
   var learner = with_an_unknown_offset()
-  learner.report(after(119s), 1, :refused)
+  see(edit learner, :refused, 119s)
   expect learner.next_call(after(0s)) == probe_at(135s)
 }
 
@@ -196,22 +183,22 @@ test "many survivors aren't tried one after another" {
 
 test "a long window that's left by a passing fault doesn't stall the caller" {
   var learner = Learner.new([1s, 1h])
-  learner.report(after(0s), 1, :accepted)
-  learner.report(after(1s), 1, :refused)
-  expect learner.summary() == "1 per sliding 3600s, 1 per fixed 3600s"
+  see(edit learner, :accepted, 0s)
+  see(edit learner, :refused, 1s)
+  expect survivors(learner) == "1 per sliding 3600s, 1 per fixed 3600s"
   expect learner.next_call(after(1s)) == probe_at(5s)
 }
 
 test "a probe honors a wait too" {
   var learner = after_a_burst()
-  learner.report(after(50s), 1, :refused, wait: 5s)
+  see(edit learner, :refused, 50s, wait: 5s)
   expect learner.next_call(after(50s)) == probe_at(55s)
 }
 
 test "a wait outlasts starting over" {
   var learner = after_a_burst()
-  learner.report(after(50s), 1, :unrelated_error, wait: 1h)
-  learner.report(after(50s), 1, :accepted)
+  see(edit learner, :unrelated_error, 50s, wait: 1h)
+  see(edit learner, :accepted, 50s)
   expect learner.restarts == 1 and learner.next_call(after(50s)) == safe_at(1h + 50s)
 }
 
@@ -220,7 +207,7 @@ test "a service that refuses everything is tried less and less often" {
   var now = after(0s), seconds = List<Int>()
   for _ in 0..8 {
     now = learner.next_call(now).at
-    seconds.push(now.seconds())
+    seconds.push((now - start) / 1s)
     learner.report(now, 1, :refused)
   }
 
@@ -244,11 +231,11 @@ test "skew keeps calls clear of the end of a fixed window" {
   // seconds in the next minute.
   (called, next) = each((178s, 181s), (179s, 241s))
   var learner = Learner.new([1m], Options { clock_skew: 1s })
-  learner.report(after(50s), 1, :accepted)
-  learner.report(after(50s), 1, :refused)
-  learner.report(after(70s), 1, :accepted)
-  learner.report(after(called), 1, :accepted)
-  expect learner.summary() == "1 per fixed 60s"
+  see(edit learner, :accepted, 50s)
+  see(edit learner, :refused, 50s)
+  see(edit learner, :accepted, 70s)
+  see(edit learner, :accepted, called)
+  expect survivors(learner) == "1 per fixed 60s"
   expect learner.next_safe_call(after(called)) == after(next)
 }
 
@@ -256,7 +243,7 @@ test "skew keeps calls clear of the end of a fixed window" {
 // 9s in the window from 10s to 20s, which may last until 21s.
 test "a call isn't forgotten while skew could keep it in a window" {
   var learner = Learner.new([10s], Options { clock_skew: 1s })
-  for elapsed in [2s, 3s, 9s, 20s] { learner.report(after(elapsed), 1, :accepted) }
+  for elapsed in [2s, 3s, 9s, 20s] { see(edit learner, :accepted, elapsed) }
   expect learner.next_safe_call(after(20s)) == after(21s)
 }
 
@@ -271,72 +258,72 @@ test "a call is kept even if the length and the skew add up to more than a Durat
 
 // The first call may have been judged at 0s and the third at 1.2s, a whole window later.
 test "a slow answer doesn't rule out the real limit" {
-  var learner = one_sliding(1s)
-  learner.see(:accepted, 0s, 400ms)
-  learner.see(:refused, 500ms, 600ms)
-  learner.see(:accepted, 1100ms, 1200ms)
-  expect learner.summary() == "1 per sliding 1s" and learner.restarts == 0
+  var learner = sliding([1s])
+  see(edit learner, :accepted, 400ms, sent: 0s)
+  see(edit learner, :refused, 600ms, sent: 500ms)
+  see(edit learner, :accepted, 1200ms, sent: 1100ms)
+  expect survivors(learner) == "1 per sliding 1s" and learner.restarts == 0
   expect learner.next_call(after(1200ms)) == safe_at(2200ms)
 }
 
 test "a refusal that's answered in the next window may have come in this one" {
   var learner = Learner.new([1s])
-  learner.see(:accepted, 100ms, 200ms)
-  learner.see(:refused, 900ms, 1250ms)
-  expect learner.summary() == "1 per sliding 1s, 1 per fixed 1s" and learner.restarts == 0
+  see(edit learner, :accepted, 200ms, sent: 100ms)
+  see(edit learner, :refused, 1250ms, sent: 900ms)
+  expect survivors(learner) == "1 per sliding 1s, 1 per fixed 1s" and learner.restarts == 0
   expect learner.next_call(after(1250ms)) == safe_at(1250ms)
 }
 
 test "an acceptance raises a lower bound only by the calls that must still have counted" {
   (answered, lower) = each((1s, 1), (999ms, 2))
-  var learner = one_sliding(1s)
-  learner.see(:accepted, 0s, 100ms)
-  learner.see(:accepted, 900ms, answered)
-  expect learner.summary() == "at least {lower} per sliding 1s"
+  var learner = sliding([1s])
+  see(edit learner, :accepted, 100ms, sent: 0s)
+  see(edit learner, :accepted, answered, sent: 900ms)
+  expect survivors(learner) == "at least {lower} per sliding 1s"
 }
 
 test "a refusal's upper bound allows for every call that may still have counted" {
   (sent, quota, restarts) = each((1099ms, 1, 0), (1100ms, 0, 1))
-  var learner = one_sliding(1s)
-  learner.see(:accepted, 0s, 100ms)
-  learner.see(:refused, sent, 1500ms)
-  expect learner.summary() == "{quota} per sliding 1s" and learner.restarts == restarts
+  var learner = sliding([1s])
+  see(edit learner, :accepted, 100ms, sent: 0s)
+  see(edit learner, :refused, 1500ms, sent: sent)
+  expect survivors(learner) == "{quota} per sliding 1s" and learner.restarts == restarts
 }
 
 // A call was accepted at 30s, one refused at 31s, and another accepted at `last`.
 fn after_a_skewed_minute(last: Duration) -> Learner {
   var learner = Learner.new([1m], Options { clock_skew: 1s })
-  learner.report(after(30s), 1, :accepted)
-  learner.report(after(31s), 1, :refused)
-  learner.report(after(last), 1, :accepted)
+  see(edit learner, :accepted, 30s)
+  see(edit learner, :refused, 31s)
+  see(edit learner, :accepted, last)
   learner
 }
 
 test "skew can explain an acceptance just before a fixed window ends" {
   learner = after_a_skewed_minute(59s)
-  expect learner.summary() == "1 per fixed 60s" and learner.restarts == 0
+  expect survivors(learner) == "1 per fixed 60s" and learner.restarts == 0
   expect learner.next_safe_call(after(59s)) == after(121s)
 }
 
 test "skew can't explain one that's any earlier" {
   learner = after_a_skewed_minute(58s + 999ms)
-  expect learner.summary() == "at least 2 per sliding 60s, at least 2 per fixed 60s"
+  expect survivors(learner) == "at least 2 per sliding 60s, at least 2 per fixed 60s"
   expect learner.restarts == 1
 }
 
 test "under a skew of half its length, no two calls are known to share a fixed window" {
   (clock_skew, lower) = each((500ms - 1us, 3), (500ms, 1))
   var learner = Learner.new([1s], Options { clock_skew })
-  for _ in 0..3 { learner.report(after(500ms), 1, :accepted) }
-  expect learner.summary() == "at least 3 per sliding 1s, at least {lower} per fixed 1s"
+  for _ in 0..3 { see(edit learner, :accepted, 500ms) }
+  expect survivors(learner) == "at least 3 per sliding 1s, at least {lower} per fixed 1s"
 }
 
 test "an acceptance that raises no bound doesn't reset the pause" {
-  var learner = one_sliding(10s)
-  learner.see(:accepted, 0s, 1s)
-  for elapsed in [2s, 3s, 5s] { learner.report(after(elapsed), 1, :refused) }
-  learner.see(:accepted, 10500ms, 10600ms)
-  learner.report(after(11s), 1, :refused)
+  var learner = sliding([10s])
+  see(edit learner, :accepted, 1s, sent: 0s)
+  for elapsed in [2s, 3s, 5s] { see(edit learner, :refused, elapsed) }
+  see(edit learner, :accepted, 10600ms, sent: 10500ms)
+  see(edit learner, :refused, 11s)
   expect learner.probing.pause == 8s and learner.restarts == 0
   expect learner.next_call(after(11s)) == safe_at(20600ms)
 }
@@ -344,10 +331,8 @@ test "an acceptance that raises no bound doesn't reset the pause" {
 // Three calls were accepted and one refused, all on a whole second.
 fn after_a_burst_on_the_second(options: Options) -> Learner {
   var learner = Learner.new([1s], options)
-  for i in 0..4 {
-    learner.report(after(0s), 1, if i < 3 { :accepted } else { :refused })
-  }
-
+  for _ in 0..3 { see(edit learner, :accepted, 0s) }
+  see(edit learner, :refused, 0s)
   learner
 }
 
@@ -374,15 +359,15 @@ test "a wait is moved once, past the latest end, even beyond the longest pause" 
 
 test "a window that has been ruled out moves no probe" {
   var learner = Learner.new([10s], Options { clock_skew: 50ms })
-  learner.report(after(9s), 1, :accepted)
-  learner.report(after(16s), 1, :refused)
-  expect learner.summary() == "1 per sliding 10s"
+  see(edit learner, :accepted, 9s)
+  see(edit learner, :refused, 16s)
+  expect survivors(learner) == "1 per sliding 10s"
   expect learner.next_call(after(16s), 2) == probe_at(20s)
 }
 
 test "the pause doubles once it would have been over, had it not been moved" {
   var learner = after_a_burst_on_the_second(Options { clock_skew: 50ms })
-  learner.report(after(1s), 4, :refused)
+  see(edit learner, :refused, 1s, cost: 4)
   expect learner.next_call(after(1s), 4) == probe_at(9050ms)
 }
 
@@ -402,14 +387,14 @@ test "the refusals that it keeps don't pile up" {
     })
 
     if is_accepted { accepted.push((now, cost)) } else { refused += 1 }
-    learner.report(after(now), cost, if is_accepted { :accepted } else { :refused })
+    see(edit learner, if is_accepted { :accepted } else { :refused }, now, cost)
     kept = learner.evidence.combiner.refusals
     if refused <= 1000 { settled = kept }
     expect kept == settled and kept.size <= if most_limits == 1 { 0 } else { 10 }
   }
 
   if most_limits > 1 {
-    expect learner.summary() == "10 per sliding 1s, 50 per sliding 10s"
+    expect survivors(learner) == "10 per sliding 1s, 50 per sliding 10s"
   }
 }
 
@@ -418,7 +403,7 @@ test "a failure's message says what was wrong" {
   expect "{SetupError.length_not_positive(-1s)}" == "a window can't be -1s long"
   expect "{SetupError.negative_skew}".contains("clock_skew")
   expect "{SetupError.invalid_pauses}".contains("shortest_pause")
-  expect "{ReportError.out_of_order(after(50s))}".contains("1970-01-01T00:00:50")
+  expect "{ReportError.out_of_order(after(50s))}".contains("2027-01-15T08:00:50")
   expect "{ReportError.out_of_order(after(50s))}".contains("answered before it was sent")
   expect "{ReportError.total_cost_too_large}".contains("total cost")
 }

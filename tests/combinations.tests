@@ -1,24 +1,6 @@
 // Worked examples of a service that has several limits at once.
-import ratelearner { Learner, LimitCount, Options, Outcome, Plan }
-
-fn after(elapsed: Duration) -> Moment { Moment.from_seconds(1_800_000_000) + elapsed }
-fn probe_at(elapsed: Duration) -> Plan { Plan { at: after(elapsed), is_probe: true } }
-
-fn sliding(lengths: [Duration], most_limits: LimitCount) -> Learner {
-  Learner.new(lengths, Options { fixed_offsets: [], most_limits })
-}
-
-fn see(edit learner: Learner, outcome: Outcome, elapsed: Duration, cost: Int = 1) {
-  learner.report(after(elapsed), cost, outcome)
-}
-
-fn combinations(learner: Learner) -> List<Text> {
-  learner.combinations().map(combination => "{combination}").sorted()
-}
-
-fn survivors(learner: Learner) -> Text {
-  learner.survivors().map(survivor => "{survivor}").join(", ")
-}
+import ratelearner { Learner, LimitCount, Options, Plan }
+import ./helpers { after, combinations, probe_at, safe_at, see, sliding, survivors }
 
 test "one limit is the default, and no more than three are allowed" {
   expect Options {}.most_limits == 1
@@ -124,7 +106,7 @@ fn plan_after(longest_pause: Duration, elapsed: Duration) -> Plan {
 }
 
 test "a probe that's out of turn is put off, but not beyond two of the longest pauses" {
-  expect plan_after(4s, 16s) == Plan { at: after(17s), is_probe: false }
+  expect plan_after(4s, 16s) == safe_at(17s)
   expect plan_after(4s, 16s + 1us) == probe_at(16s + 1us)
 }
 
@@ -138,5 +120,5 @@ test "a probe waits until it tests just one length, and its refusal passes the t
   expect learner.next_call(after(13s)) == probe_at(14s)
 
   see(edit learner, :refused, 14s)
-  expect learner.next_call(after(14s)) == Plan { at: after(21s), is_probe: false }
+  expect learner.next_call(after(14s)) == safe_at(21s)
 }
