@@ -1,9 +1,9 @@
+// Worked examples of setup, reports, safe calls, waits, delay and skew. Those of probes, several
+// limits, the room and the cap each have a file in tests/.
 import random
-import ./tests/helpers { after, probe_at, safe_at, see, sliding, start, survivors }
+import ./tests/helpers { after, after_a_burst, safe_at, see, sliding, survivors }
 
-fn Learner.learned(self) -> (List<Candidate>, Int, Moment?) {
-  (@survivors(), @evidence.ledger.spent, @evidence.ledger.latest)
-}
+// Setup
 
 test "each length gets a sliding candidate and a fixed one for each offset" {
   expect survivors(Learner.new([1s, 1s])) == "at least 0 per sliding 1s, at least 0 per fixed 1s"
@@ -26,11 +26,24 @@ test "the lengths are checked" {
   expect Learner.new([1s, 0s]) fails :length_not_positive(0s)
 }
 
-// Two calls were accepted and one refused, 50 seconds into a minute.
-fn after_a_burst() -> Learner {
-  var learner = Learner.new([1s, 1m])
-  for outcome in [Outcome.accepted, :accepted, :refused] { see(edit learner, outcome, 50s) }
-  learner
+test "the pauses are checked" {
+  expect Learner.new([1s], Options { shortest_pause: each(0s, -1s, 11m) }) fails :invalid_pauses
+}
+
+test "a failure's message says what was wrong" {
+  expect "{SetupError.no_lengths}" == "at least one window length is needed"
+  expect "{SetupError.length_not_positive(-1s)}" == "a window can't be -1s long"
+  expect "{SetupError.negative_skew}".contains("clock_skew")
+  expect "{SetupError.invalid_pauses}".contains("shortest_pause")
+  expect "{ReportError.out_of_order(after(50s))}".contains("2027-01-15T08:00:50")
+  expect "{ReportError.out_of_order(after(50s))}".contains("answered before it was sent")
+  expect "{ReportError.total_cost_too_large}".contains("total cost")
+}
+
+// Reports
+
+fn Learner.learned(self) -> (List<Candidate>, Int, Moment?) {
+  (@survivors(), @evidence.ledger.spent, @evidence.ledger.latest)
 }
 
 test "reports narrow the candidates down, until nothing fits" {
@@ -76,6 +89,35 @@ test "a call may be sent just as the last one is answered" {
   expect see(edit learner, outcome, 2s, sent: 1s) succeeds
 }
 
+// The costs and the times vary, so that hardly any two refusals are alike in all the windows.
+test "the refusals that it keeps don't pile up" {
+  most_limits = each(1, 2, 3)
+  fixed_offsets = List.filled_by(6, n => n * 1700ms)
+  var learner = Learner.new([1s, 10s, 1m], Options { fixed_offsets, most_limits })
+  var rng = random.new(1), now = 0s, accepted = List<(Duration, Int)>(), refused = 0
+  var settled = List<List<Cost>>()
+  while refused < 3000 {
+    now += rng.between(1, 400) * 1ms
+    cost = rng.between(1, 6)
+    accepted.retain(((at, _)) => now - at < 10s)
+    is_accepted = [(1s, 10), (10s, 50)].all(((length, quota)) => {
+      accepted.sum(((at, charge)) => if now - at < length { charge } else { 0 }) + cost <= quota
+    })
+
+    if is_accepted { accepted.push((now, cost)) } else { refused += 1 }
+    see(edit learner, if is_accepted { :accepted } else { :refused }, now, cost)
+    kept = learner.evidence.combiner.refusals
+    if refused <= 1000 { settled = kept }
+    expect kept == settled and kept.size <= if most_limits == 1 { 0 } else { 10 }
+  }
+
+  if most_limits > 1 {
+    expect survivors(learner) == "10 per sliding 1s, 50 per sliding 10s"
+  }
+}
+
+// Safe calls and waits
+
 test "a safe call waits for the slowest survivor" {
   var learner = after_a_burst()
   expect learner.next_safe_call(after(50s)) == after(110s)
@@ -106,6 +148,13 @@ test "a wait is honored even if its report fails" {
   expect learner.next_safe_call(after(50s)) == after(1h)
 }
 
+test "a wait outlasts starting over" {
+  var learner = after_a_burst()
+  see(edit learner, :unrelated_error, 50s, wait: 1h)
+  see(edit learner, :accepted, 50s)
+  expect learner.restarts == 1 and learner.next_call(after(50s)) == safe_at(1h + 50s)
+}
+
 test "a clock that has gone back is waited for" {
   var learner = after_a_burst()
   see(edit learner, :accepted, 200s)
@@ -119,110 +168,7 @@ test "no call is safe if its window outlasts the last Moment" {
   expect learner.next_safe_call(last) is none
 }
 
-test "the pauses are checked" {
-  expect Learner.new([1s], Options { shortest_pause: each(0s, -1s, 11m) }) fails :invalid_pauses
-}
-
-test "until a call is refused, none is held back" {
-  var learner = Learner.new([1s])
-  for _ in 0..5 {
-    expect learner.next_call(after(0s)) == probe_at(0s)
-    see(edit learner, :accepted, 0s)
-  }
-
-  expect learner.next_call(after(1s), 5) == safe_at(1s)
-  expect learner.next_call(after(1s), 6) == probe_at(1s)
-}
-
-test "each probe comes when the next survivor would allow it" {
-  var learner = after_a_burst()
-  expect learner.next_call(after(50s)) == probe_at(51s)
-  see(edit learner, :refused, 51s)
-  see(edit learner, :refused, 55s)
-  expect learner.next_call(after(55s)) == probe_at(60s)
-  for elapsed in [60s, 80s] { see(edit learner, :refused, elapsed) }
-  expect learner.next_call(after(80s)) == safe_at(110s)
-}
-
-// One call an hour is allowed, and the hours may begin at any minute. The pause has grown to 8s.
-fn with_an_unknown_offset() -> Learner {
-  var learner = Learner.new([1h], Options { fixed_offsets: List.filled_by(60, n => n * 1m) })
-  see(edit learner, :accepted, 0s)
-  for elapsed in [1s, 2s, 4s, 59500ms] { see(edit learner, :refused, elapsed) }
-  learner
-}
-
-test "a probe that some survivor is sure of waits only for the shortest pause" {
-  expect with_an_unknown_offset().next_call(after(0s)) == probe_at(60500ms)
-}
-
-test "it waits out a pause of four times the shortest" {
-  var learner = Learner.new([1m])
-  see(edit learner, :accepted, 30s)
-  for elapsed in [31s, 32s, 59s] { see(edit learner, :refused, elapsed) }
-  expect learner.next_call(after(59s)) == probe_at(63s)
-}
-
-test "it waits for a whole pause if a survivor was just wrong about one" {
-  var learner = with_an_unknown_offset()
-  see(edit learner, :refused, 119s)
-  expect learner.next_call(after(0s)) == probe_at(135s)
-}
-
-test "many survivors aren't tried one after another" {
-  var learner = with_an_unknown_offset(), refused = 0
-  loop {
-    plan = learner.next_call(after(0s))
-    if not plan.is_probe { break }
-    learner.report(plan.at, 1, :refused)
-    refused += 1
-  }
-
-  expect refused <= 12
-}
-
-test "a long window that's left by a passing fault doesn't stall the caller" {
-  var learner = Learner.new([1s, 1h])
-  see(edit learner, :accepted, 0s)
-  see(edit learner, :refused, 1s)
-  expect survivors(learner) == "1 per sliding 3600s, 1 per fixed 3600s"
-  expect learner.next_call(after(1s)) == probe_at(5s)
-}
-
-test "a probe honors a wait too" {
-  var learner = after_a_burst()
-  see(edit learner, :refused, 50s, wait: 5s)
-  expect learner.next_call(after(50s)) == probe_at(55s)
-}
-
-test "a wait outlasts starting over" {
-  var learner = after_a_burst()
-  see(edit learner, :unrelated_error, 50s, wait: 1h)
-  see(edit learner, :accepted, 50s)
-  expect learner.restarts == 1 and learner.next_call(after(50s)) == safe_at(1h + 50s)
-}
-
-test "a service that refuses everything is tried less and less often" {
-  var learner = Learner.new([1s, 1h], Options { longest_pause: 20s })
-  var now = after(0s), seconds = List<Int>()
-  for _ in 0..8 {
-    now = learner.next_call(now).at
-    seconds.push((now - start) / 1s)
-    learner.report(now, 1, :refused)
-  }
-
-  expect seconds == [0, 4, 12, 28, 48, 68, 88, 108]
-}
-
-test "by default, it settles down to one try every ten minutes" {
-  var learner = Learner.new([1s]), now = after(0s)
-  for _ in 0..20 {
-    now = learner.next_call(now).at
-    learner.report(now, 1, :refused)
-  }
-
-  expect learner.next_call(now) == Plan { at: now + 10m, is_probe: true }
-}
+// Delay and skew
 
 test "skew keeps calls clear of the end of a fixed window" {
   expect Learner.new([1m], Options { clock_skew: -1s }) fails :negative_skew
@@ -316,94 +262,4 @@ test "under a skew of half its length, no two calls are known to share a fixed w
   var learner = Learner.new([1s], Options { clock_skew })
   for _ in 0..3 { see(edit learner, :accepted, 500ms) }
   expect survivors(learner) == "at least 3 per sliding 1s, at least {lower} per fixed 1s"
-}
-
-test "an acceptance that raises no bound doesn't reset the pause" {
-  var learner = sliding([10s])
-  see(edit learner, :accepted, 1s, sent: 0s)
-  for elapsed in [2s, 3s, 5s] { see(edit learner, :refused, elapsed) }
-  see(edit learner, :accepted, 10600ms, sent: 10500ms)
-  see(edit learner, :refused, 11s)
-  expect learner.probing.pause == 8s and learner.restarts == 0
-  expect learner.next_call(after(11s)) == safe_at(20600ms)
-}
-
-// Three calls were accepted and one refused, all on a whole second.
-fn after_a_burst_on_the_second(options: Options) -> Learner {
-  var learner = Learner.new([1s], options)
-  for _ in 0..3 { see(edit learner, :accepted, 0s) }
-  see(edit learner, :refused, 0s)
-  learner
-}
-
-test "a probe's wait keeps clear of the end of a fixed window" {
-  learner = after_a_burst_on_the_second(Options { clock_skew: 50ms })
-  expect learner.next_call(after(0s), 2) == probe_at(1050ms)
-  expect learner.next_call(after(0s), 4) == probe_at(4050ms)
-
-  // It's only the wait that's moved, and not a probe that's asked for later.
-  expect learner.next_call(after(1970ms), 2) == probe_at(1970ms)
-}
-
-test "a window that's no longer than twice the skew moves no probe" {
-  learner = after_a_burst_on_the_second(Options { clock_skew: 500ms })
-  expect learner.next_call(after(0s), 2) == probe_at(1s)
-  expect learner.next_call(after(0s), 4) == probe_at(4s)
-}
-
-test "a wait is moved once, past the latest end, even beyond the longest pause" {
-  fixed_offsets: List<Duration> = [0s, 40ms, -30ms, 120ms]
-  options = Options { fixed_offsets, clock_skew: 50ms, longest_pause: 1s }
-  expect after_a_burst_on_the_second(options).next_call(after(0s), 4) == probe_at(1090ms)
-}
-
-test "a window that has been ruled out moves no probe" {
-  var learner = Learner.new([10s], Options { clock_skew: 50ms })
-  see(edit learner, :accepted, 9s)
-  see(edit learner, :refused, 16s)
-  expect survivors(learner) == "1 per sliding 10s"
-  expect learner.next_call(after(16s), 2) == probe_at(20s)
-}
-
-test "the pause doubles once it would have been over, had it not been moved" {
-  var learner = after_a_burst_on_the_second(Options { clock_skew: 50ms })
-  see(edit learner, :refused, 1s, cost: 4)
-  expect learner.next_call(after(1s), 4) == probe_at(9050ms)
-}
-
-// The costs and the times vary, so that hardly any two refusals are alike in all the windows.
-test "the refusals that it keeps don't pile up" {
-  most_limits = each(1, 2, 3)
-  fixed_offsets = List.filled_by(6, n => n * 1700ms)
-  var learner = Learner.new([1s, 10s, 1m], Options { fixed_offsets, most_limits })
-  var rng = random.new(1), now = 0s, accepted = List<(Duration, Int)>(), refused = 0
-  var settled = List<List<Cost>>()
-  while refused < 3000 {
-    now += rng.between(1, 400) * 1ms
-    cost = rng.between(1, 6)
-    accepted.retain(((at, _)) => now - at < 10s)
-    is_accepted = [(1s, 10), (10s, 50)].all(((length, quota)) => {
-      accepted.sum(((at, charge)) => if now - at < length { charge } else { 0 }) + cost <= quota
-    })
-
-    if is_accepted { accepted.push((now, cost)) } else { refused += 1 }
-    see(edit learner, if is_accepted { :accepted } else { :refused }, now, cost)
-    kept = learner.evidence.combiner.refusals
-    if refused <= 1000 { settled = kept }
-    expect kept == settled and kept.size <= if most_limits == 1 { 0 } else { 10 }
-  }
-
-  if most_limits > 1 {
-    expect survivors(learner) == "10 per sliding 1s, 50 per sliding 10s"
-  }
-}
-
-test "a failure's message says what was wrong" {
-  expect "{SetupError.no_lengths}" == "at least one window length is needed"
-  expect "{SetupError.length_not_positive(-1s)}" == "a window can't be -1s long"
-  expect "{SetupError.negative_skew}".contains("clock_skew")
-  expect "{SetupError.invalid_pauses}".contains("shortest_pause")
-  expect "{ReportError.out_of_order(after(50s))}".contains("2027-01-15T08:00:50")
-  expect "{ReportError.out_of_order(after(50s))}".contains("answered before it was sent")
-  expect "{ReportError.total_cost_too_large}".contains("total cost")
 }

@@ -1,21 +1,10 @@
 // Worked examples of a service that has several limits at once.
-import ratelearner { Learner, LimitCount, Options, Plan }
-import ./helpers { after, combinations, probe_at, safe_at, see, sliding, survivors }
+import ratelearner { Learner, LimitCount, Options }
+import ./helpers { after, after_two_refusals, combinations, probe_at, see, sliding, survivors }
 
 test "one limit is the default, and no more than three are allowed" {
   expect Options {}.most_limits == 1
   expect [-1, 0, 1, 2, 3, 4].filter(count => LimitCount.of(count) is not none) == [1, 2, 3]
-}
-
-// Only the second can explain the first refusal, and only a longer window the other.
-fn after_two_refusals(most_limits: LimitCount) -> Learner {
-  var learner = sliding([1s, 10s, 1m], most_limits)
-  see(edit learner, :accepted, 0s)
-  see(edit learner, :refused, 500ms)
-  see(edit learner, :accepted, 1s)
-  see(edit learner, :accepted, 2s)
-  see(edit learner, :refused, 3s)
-  learner
 }
 
 test "when no single limit fits, it moves on to two" {
@@ -84,41 +73,4 @@ test "a sliding and a fixed window of the same length aren't combined" {
   see(edit learner, :refused, 5950ms, cost: 1)
   see(edit learner, :refused, 6s, cost: 2)
   expect learner.restarts == 1
-}
-
-// Both limits are known, and the pause has just been reset. The two refusals gave the turn to the
-// second, and then to the ten seconds.
-fn taking_turns(longest_pause: Duration) -> Learner {
-  var learner = Learner.new([1s, 10s], Options { fixed_offsets: [], longest_pause, most_limits: 2 })
-  see(edit learner, :accepted, 0s)
-  see(edit learner, :refused, 500ms)
-  for elapsed in [1s, 2s] { see(edit learner, :accepted, elapsed) }
-  see(edit learner, :refused, 9s)
-  expect combinations(learner) == ["1 per sliding 1s and 3 per sliding 10s"]
-  learner
-}
-
-// Returns the plan for a call that comes straight after one that's accepted at `elapsed`.
-fn plan_after(longest_pause: Duration, elapsed: Duration) -> Plan {
-  var learner = taking_turns(longest_pause)
-  see(edit learner, :accepted, elapsed)
-  learner.next_call(after(elapsed))
-}
-
-test "a probe that's out of turn is put off, but not beyond two of the longest pauses" {
-  expect plan_after(4s, 16s) == safe_at(17s)
-  expect plan_after(4s, 16s + 1us) == probe_at(16s + 1us)
-}
-
-test "no probe is put off until four pauses reach the longest" {
-  expect plan_after(4s + 1us, 16s) == probe_at(16s)
-}
-
-test "a probe waits until it tests just one length, and its refusal passes the turn on" {
-  var learner = taking_turns(4s)
-  for elapsed in [11s, 12s, 13s] { see(edit learner, :accepted, elapsed) }
-  expect learner.next_call(after(13s)) == probe_at(14s)
-
-  see(edit learner, :refused, 14s)
-  expect learner.next_call(after(14s)) == safe_at(21s)
 }

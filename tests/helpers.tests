@@ -33,3 +33,21 @@ pub fn survivors(learner: Learner) -> Text {
 pub fn combinations(learner: Learner) -> List<Text> {
   learner.combinations().map(combination => "{combination}").sorted()
 }
+
+// Two calls were accepted and one refused, 50 seconds into a minute.
+pub fn after_a_burst() -> Learner {
+  var learner = Learner.new([1s, 1m])
+  for outcome in [Outcome.accepted, :accepted, :refused] { see(edit learner, outcome, 50s) }
+  learner
+}
+
+// Only a window of 1s can explain the first refusal, and only a longer one the other.
+pub fn after_two_refusals(most_limits: LimitCount) -> Learner {
+  var learner = sliding([1s, 10s, 1m], most_limits)
+  see(edit learner, :accepted, 0s)
+  see(edit learner, :refused, 500ms)
+  see(edit learner, :accepted, 1s)
+  see(edit learner, :accepted, 2s)
+  see(edit learner, :refused, 3s)
+  learner
+}
