@@ -30,6 +30,13 @@ test "the pauses are checked" {
   expect Learner.new([1s], Options { shortest_pause: each(0s, -1s, 11m) }) fails :invalid_pauses
 }
 
+test "the lengths are checked before the skew, and the skew before the pauses" {
+  options = Options { clock_skew: -1s, shortest_pause: 0s }
+  expect Learner.new([], options) fails :no_lengths
+  expect Learner.new([1s, -2s, 0s], options) fails :length_not_positive(-2s)
+  expect Learner.new([1s], options) fails :negative_skew
+}
+
 test "a failure's message says what was wrong" {
   expect "{SetupError.no_lengths}" == "at least one window length is needed"
   expect "{SetupError.length_not_positive(-1s)}" == "a window can't be -1s long"
@@ -79,6 +86,14 @@ test "a call that's sent after its own answer, or before the last one, teaches n
   see(edit learner, :unrelated_error, 2s, sent: 3s)
   expect survivors(learner) == "at least 1 per sliding 1s"
   expect learner.next_call(after(2s)) == safe_at(7s)
+}
+
+test "a report is checked against the last answer, then its own, and then for its cost" {
+  var learner = sliding([10s])
+  see(edit learner, :accepted, 10s)
+  cost = Int.max_value()
+  expect see(edit learner, :accepted, 5s, cost, sent: 8s) fails :out_of_order(after(10s))
+  expect see(edit learner, :accepted, 11s, cost, sent: 12s) fails :out_of_order(after(12s))
 }
 
 test "a call may be sent just as the last one is answered" {
@@ -146,6 +161,15 @@ test "a wait is honored even if its report fails" {
   var learner = after_a_burst()
   expect see(edit learner, :refused, 0s, wait: 1h) fails :out_of_order(_)
   expect learner.next_safe_call(after(50s)) == after(1h)
+}
+
+test "a refusal that overflows the total cost leaves only its wait" {
+  var learner = sliding([10s])
+  see(edit learner, :accepted, 0s, cost: Int.max_value())
+  expect see(edit learner, :refused, 10s, wait: 5s) fails :total_cost_too_large
+  expect learner.next_call(after(10s)) == safe_at(15s)
+  expect learner.room(after(10s)) == 0 and learner.room(after(15s)) == Int.max_value()
+  expect learner.restarts == 0
 }
 
 test "a wait outlasts starting over" {

@@ -1,7 +1,8 @@
 // Worked examples of when probes come, in the order of "Probes" in README.md.
-import ratelearner { Learner, Options, Plan }
+import ratelearner { Learner, Options, Outcome, Plan }
 import ./helpers {
-  after, after_a_burst, combinations, probe_at, safe_at, see, sliding, start, survivors,
+  after, after_a_burst, after_two_refusals, combinations, probe_at, safe_at, see, sliding, start,
+  survivors,
 }
 
 // Pauses
@@ -25,6 +26,16 @@ test "each probe comes when the next survivor would allow it" {
   expect learner.next_call(after(55s)) == probe_at(60s)
   for elapsed in [60s, 80s] { see(edit learner, :refused, elapsed) }
   expect learner.next_call(after(80s)) == safe_at(110s)
+}
+
+test "a probe comes when a fixed window with a negative offset would allow it" {
+  var learner = Learner.new([1m], Options { fixed_offsets: [-5s] })
+  see(edit learner, :accepted, 50s)
+  see(edit learner, :refused, 54s)
+  see(edit learner, :accepted, 55s)
+  expect survivors(learner) == "1 per fixed 60s offset by -5s"
+  expect learner.next_call(after(55s)) == probe_at(58s)
+  expect learner.next_safe_call(after(55s)) == after(115s)
 }
 
 test "a long window that's left by a passing fault doesn't stall the caller" {
@@ -114,6 +125,31 @@ test "many survivors aren't tried one after another" {
   expect refused <= 12
 }
 
+// The longer limit may be of 10s or of a minute. The pause has grown to 8s.
+fn with_two_combinations() -> Learner {
+  var learner = after_two_refusals(most_limits: 2)
+  for elapsed in [4s, 6s, 10s] { see(edit learner, :refused, elapsed, cost: 9) }
+  learner
+}
+
+test "a combination gets a trial too, which is still due after an unrelated error" {
+  var learner = with_two_combinations()
+  expect learner.next_call(after(10s)) == probe_at(11s)
+  expect learner.next_safe_call(after(10s)) == after(60s)
+  see(edit learner, :unrelated_error, 11s)
+  expect learner.next_call(after(11s)) == probe_at(11s)
+}
+
+test "either result of a trial tells two combinations apart" {
+  (outcome, longer, plan) =
+    each((Outcome.accepted, 10s, safe_at(12s)), (Outcome.refused, 60s, probe_at(43s)))
+
+  var learner = with_two_combinations()
+  see(edit learner, outcome, 11s)
+  expect combinations(learner) == ["1 per sliding 1s and 3 per sliding {longer}"]
+  expect learner.next_call(after(11s)) == plan and learner.restarts == 0
+}
+
 // Turns
 
 // Both limits are known, and the pause has just been reset. The two refusals gave the turn to the
@@ -170,6 +206,18 @@ test "a probe's wait keeps clear of the end of a fixed window" {
 
   // It's only the wait that's moved, and not a probe that's asked for later.
   expect learner.next_call(after(1970ms), 2) == probe_at(1970ms)
+}
+
+test "a trial's wait keeps clear of it too" {
+  (clock_skew, refused, trial, larger) =
+    each((50ms, 59s, 60050ms, 67050ms), (0s, 59s, 60s, 67s), (50ms, 58500ms, 59500ms, 66500ms))
+
+  var learner = Learner.new([1s, 1m], Options { clock_skew })
+  see(edit learner, :accepted, 10s)
+  for elapsed in [11s, 12s, 14s, refused] { see(edit learner, :refused, elapsed, cost: 5) }
+  expect learner.next_call(after(refused)) == probe_at(trial)
+  expect learner.next_call(after(refused), 2) == probe_at(larger)
+  expect learner.next_safe_call(after(refused)) == after(70s)
 }
 
 test "a window that's no longer than twice the skew moves no probe" {
