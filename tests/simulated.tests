@@ -1,5 +1,6 @@
 // A simulated service, for the tests in which the learner paces a caller.
-import ratelearner { Kind, Plan, Window }
+import random
+import ratelearner { Kind, Window }
 
 pub data Service {
   window: Window,
@@ -47,11 +48,8 @@ pub fn service(quota: Int, length: Duration, kind: Kind) -> Service {
   Service { window: Window { length, kind }, quota }
 }
 
-pub data Tally { accepted: Int = 0, refused: Int = 0, refused_safe_calls: Int = 0 }
-
-pub fn Tally.add(edit self, plan: Plan, is_accepted: Bool) {
-  if is_accepted { @accepted += 1 } else { @refused += 1 }
-  if not is_accepted and not plan.is_probe { @refused_safe_calls += 1 }
+pub fn draw_kind(edit rng: random.Rng) -> Kind {
+  if rng.below(2) == 0 { :sliding } else { :fixed(0s) }
 }
 
 // A service with several limits accepts a call if they all have room, and counts it against each.
