@@ -24,8 +24,9 @@ fn finds_offset(lengths: [Duration], most_limits: LimitCount) -> Bool {
   survivors == ["2 per fixed 86400s offset by 27673s"] and room == 1 and elapsed < 10s
 }
 
-// One limit explains these calls, so allowing three mustn't make it search for combinations. With
-// this many offsets, three are only allowed for a single length.
+// With three limits allowed, the learner also stores the refusal for each window, and that has to
+// be prompt too. The cap leaves this many offsets just one length, so there's nothing to combine.
+// crowded.stet is what times the search for combinations.
 fn main() -> u8 {
   if finds_offset([1s, 1m, 1h, 24h], 1) and finds_offset([24h], 3) { 0 } else { 1 }
 }
