@@ -8,7 +8,8 @@ pub module
 must only panic explicitly
 
 import ./src/candidate
-import ./src/combination { are_too_many, explain_together, is_allowed, most_combinations }
+import ./src/cap { are_too_many, most_combinations }
+import ./src/combination { explain_together, is_allowed }
 import ./src/cover
 import ./src/evidence { Evidence, Knowledge, explains }
 import ./src/ledger { Call, kindest_load_of, load_of }

@@ -1,7 +1,6 @@
 // A guess that the service has several limits at once, and counts each call against them all.
 
 import ./candidate { Candidate }
-import ./cover { LimitCount }
 import ./ledger { Call, kindest_load_of }
 import ./window { Skew, Window }
 
@@ -23,24 +22,6 @@ pub spec fn is_allowed(windows: [Window], candidates: [Candidate], most: Int) ->
     and every k in 0..windows.size {
       every j in 0..k { windows[j].length < windows[k].length }
     }
-}
-
-// One report may have to try every allowed combination, and keep most of them.
-pub const most_combinations = 4_000_000
-
-// Whether more combinations than that are allowed, with this many different lengths and offsets.
-pub fn are_too_many(lengths: Size, offsets: Size, most: LimitCount) -> Bool {
-  proved require lengths >= 1 and most >= 2
-
-  per_length = offsets + 1
-  singles = lengths.checked_mul(per_length) else return true
-  if singles > most_combinations { return true }
-
-  // These count each combination once for each order of its windows.
-  pairs = singles * (singles - per_length)
-  if pairs / 2 > most_combinations { return true }
-  triples = if most == 3 { pairs * (singles - 2 * per_length) } else { 0 }
-  singles + pairs / 2 + triples / 6 > most_combinations
 }
 
 // Whether a service that has these windows, each with its quota, could have given each call from

@@ -109,6 +109,8 @@ fn count_lengths(reaches: [Reach]) -> LimitCount {
 
 // Returns every way to explain the `open` refusals with `count` windows, all longer than `floor`.
 fn covers(reaches: [Reach], open: [Int], floor: Duration, count: LimitCount) -> List<Picks> {
+  // This and `covers_from` call each other, and `count` only falls on the way back here. So each
+  // count has two steps, and this is the higher one.
   decreases 2 * count + 1
   proved require every reach in reaches {
     every refusal in open { 0 <= refusal < reach.explains.size }
