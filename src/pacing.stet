@@ -1,0 +1,296 @@
+// Works out when the survivors' bounds would allow a call.
+
+part of evidence
+
+// Whether every survivor's lower bound has room for this call.
+pub spec fn Evidence.is_safe(self, now: Moment, cost: Cost) -> Bool {
+  every i, candidate in @candidates {
+    if @survives(i) {
+      load_of(@ledger.history, candidate.window, now) + cost <= candidate.lower
+    }
+  }
+}
+
+// Whether they all would, however the skew moves the ends of fixed windows.
+pub spec fn Evidence.is_safe_despite_skew(self, now: Moment, cost: Cost) -> Bool {
+  claim if result { @is_safe(now, cost) }
+  claim if @ledger.skew == 0s { result == @is_safe(now, cost) }
+
+  every i, candidate in @candidates {
+    if @survives(i) {
+      worst_load_of(@ledger.history, candidate.window, now, @ledger.skew) + cost <= candidate.lower
+    }
+  }
+}
+
+// Returns the first time from `start` on at which a call is safe, or none if it never will be.
+pub fn Evidence.first_safe(self, start: Moment, cost: Cost) -> Moment? {
+  proved require @ledger.is_current(start)
+  claim if result is some(first) { first >= start }
+  claim every now: Moment {
+    if now >= start {
+      @is_safe_despite_skew(now, cost) == (result is some(first) and now >= first)
+    }
+  }
+
+  var micros = start.micros()
+  for i, candidate in @candidates {
+    invariant micros >= start.micros()
+
+    if not @survives(i) { continue }
+    if cost > candidate.lower { return none }
+    micros = max(micros, @ledger.drains_to(candidate.window, candidate.lower - cost, start))
+  }
+
+  Moment.checked_from_micros(micros)
+}
+
+// Returns the most that a call can cost and be safe at `now`, or 0 if none would be.
+pub fn Evidence.room(self, now: Moment) -> Int {
+  proved require @ledger.is_current(now)
+  claim result >= 0
+  claim every cost: Cost { (cost <= result) == @is_safe_despite_skew(now, cost) }
+
+  var room = Int.max_value()
+  for i, candidate in @candidates {
+    if not @survives(i) { continue }
+    room = min(room, candidate.lower - @ledger.worst_load(candidate.window, now))
+    if room <= 0 { return 0 }
+  }
+
+  room
+}
+
+// Whether a call is within all the lower bounds of some one surviving combination, however the skew
+// falls.
+pub spec fn Evidence.is_backed(self, now: Moment, cost: Cost) -> Bool {
+  any i, candidate in @candidates { candidate.fits() and @is_within(i, now, cost) }
+    or any picks in @combiner.covers {
+      every i in picks { @is_within(i, now, cost) }
+    }
+}
+
+// Whether it's within the lower bound of the candidate at this position.
+pub spec fn Evidence.is_within(self, position: Int, now: Moment, cost: Cost) -> Bool {
+  @candidates.get(position) is some(candidate)
+    and worst_load_of(@ledger.history, candidate.window, now, @ledger.skew) + cost
+      <= candidate.lower
+}
+
+// Returns the first time from `start` on at which a call is backed, or none if it never will be.
+pub fn Evidence.first_backed(self, start: Moment, cost: Cost) -> Moment? {
+  proved require @ledger.is_current(start)
+  claim if result is some(first) { first >= start }
+  claim every now: Moment {
+    if now >= start {
+      @is_backed(now, cost) == (result is some(first) and now >= first)
+    }
+  }
+
+  ready = List.filled_by(@candidates.size, i => {
+    if @survives(i) { @first_within(i, start, cost) } else { Int.max_value() }
+  })
+
+  var first = @combiner.first_ready(ready)
+  for i, candidate in @candidates {
+    invariant first >= start.micros()
+    invariant every now: Moment {
+      if now >= start {
+        (now.micros() >= first)
+          == (any j in 0..i { @candidates[j].fits() and @is_within(j, now, cost) }
+            or any picks in @combiner.covers {
+              every j in picks { @is_within(j, now, cost) }
+            })
+      }
+    }
+
+    if candidate.fits() { first = min(first, ready[i]) }
+  }
+
+  Moment.checked_from_micros(first)
+}
+
+// Whether a call is safe under all the survivors but those of this length.
+pub spec fn Evidence.tests_only(self, length: Duration, now: Moment, cost: Cost) -> Bool {
+  every i, candidate in @candidates {
+    if @survives(i) and candidate.window.length != length { @is_within(i, now, cost) }
+  }
+}
+
+// Returns the first time from `start` on at which that's so, or none if it never will be.
+pub fn Evidence.first_test_of(self, length: Duration, start: Moment, cost: Cost) -> Moment? {
+  proved require @ledger.is_current(start)
+  claim if result is some(first) { first >= start }
+  claim every now: Moment {
+    if now >= start {
+      @tests_only(length, now, cost) == (result is some(first) and now >= first)
+    }
+  }
+
+  var micros = start.micros()
+  for i, candidate in @candidates {
+    if @survives(i) and candidate.window.length != length {
+      micros = max(micros, @first_within(i, start, cost))
+    }
+  }
+
+  Moment.checked_from_micros(micros)
+}
+
+// Returns the survivors' next length above this one, or else their shortest.
+pub fn Evidence.length_after(self, length: Duration) -> Duration {
+  claim @is_next_length(result, length)
+
+  var lengths = List<Duration>()
+  for i, candidate in @candidates {
+    invariant every other: Duration {
+      lengths.has(other) == any j in 0..i { @survives(j) and @candidates[j].window.length == other }
+    }
+
+    if @survives(i) { lengths.push(candidate.window.length) }
+  }
+
+  lengths.filter(other => other > length).min()
+    else lengths.min()
+    else panic("there's always a survivor")
+}
+
+// Whether `next` is a survivor's length, and none is skipped on the way round to it from `length`.
+pub spec fn Evidence.is_next_length(self, next: Duration, length: Duration) -> Bool {
+  any i, candidate in @candidates { @survives(i) and candidate.window.length == next }
+    and every i, candidate in @candidates {
+      other = candidate.window.length
+      if @survives(i) {
+        if next > length { not (length < other < next) } else { next <= other <= length }
+      }
+    }
+}
+
+// Returns the first time from `start` on at which a call is within a candidate's lower bound. It's
+// in microseconds, and lies beyond the last Moment if there's no such time.
+fn Evidence.first_within(self, position: Int, start: Moment, cost: Cost) -> Int {
+  proved require @ledger.is_current(start) and 0 <= position < @candidates.size
+  claim result >= start.micros()
+  claim every now: Moment {
+    if now >= start { @is_within(position, now, cost) == (now.micros() >= result) }
+  }
+
+  candidate = @candidates[position]
+  if cost > candidate.lower { return Int.max_value() }
+  @ledger.drains_to(candidate.window, candidate.lower - cost, start)
+}
+
+// Whether a call is within all the upper bounds of some one surviving combination, however the skew
+// falls.
+pub spec fn Evidence.has_chance(self, now: Moment, cost: Cost) -> Bool {
+  @candidates.any(candidate => candidate.fits() and @has_room(candidate, now, cost))
+    or any picks in @combiner.covers { @cover_has_room(picks, now, cost) }
+}
+
+pub spec fn Evidence.cover_has_room(self, picks: Picks, now: Moment, cost: Cost) -> Bool {
+  @combiner.covers.has(picks) and every i in picks { @has_room(@bounds(picks, i), now, cost) }
+}
+
+pub spec fn Evidence.has_room(self, limit: Candidate, now: Moment, cost: Cost) -> Bool {
+  needed = worst_load_of(@ledger.history, limit.window, now, @ledger.skew) + cost
+  needed <= (limit.upper else needed)
+}
+
+// Returns the first time from `start` on at which a call has a chance, or none if it never will.
+pub fn Evidence.first_possible(self, start: Moment, cost: Cost) -> Moment? {
+  proved require @ledger.is_current(start)
+  claim every now: Moment {
+    if now >= start {
+      @has_chance(now, cost) == (result is some(earliest) and now >= earliest)
+    }
+  }
+
+  var first = Int.max_value()
+  for candidate in @candidates {
+    if not candidate.fits() { continue }
+    if candidate.upper is none { return start }
+    first = min(first, @first_room(candidate, start, cost))
+  }
+
+  spec single = first
+  for done, picks in @combiner.covers {
+    invariant start.micros() <= first <= single
+    invariant every now: Moment {
+      if now >= start {
+        (now.micros() >= first)
+          == (now.micros() >= single
+            or any earlier in @combiner.covers[..done] { @cover_has_room(earlier, now, cost) })
+      }
+    }
+
+    first = @first_cover_room(picks, start, cost, first)
+  }
+
+  Moment.checked_from_micros(first)
+}
+
+// Returns the first time from `start` on at which a call is within all of a cover's upper bounds,
+// or `best` if that's sooner. Most covers can be given up at their first window.
+fn Evidence.first_cover_room(self, picks: Picks, start: Moment, cost: Cost, best: Int) -> Int {
+  proved require @ledger.is_current(start)
+    and @combiner.covers.has(picks)
+    and best >= start.micros()
+  claim start.micros() <= result <= best
+  claim every now: Moment {
+    if now >= start {
+      (now.micros() >= result) == (now.micros() >= best or @cover_has_room(picks, now, cost))
+    }
+  }
+
+  var ready = start.micros()
+  for done, own in picks {
+    invariant every now: Moment {
+      if now >= start {
+        (now.micros() >= ready)
+          == every i in picks[..done] { @has_room(@bounds(picks, i), now, cost) }
+      }
+    }
+
+    ready = max(ready, @first_room(@bounds(picks, own), start, cost))
+    if ready >= best { return best }
+  }
+
+  ready
+}
+
+// Returns the first time from `start` on at which a call is within a limit's upper bound. It's in
+// microseconds, and lies beyond the last Moment if there's no such time.
+fn Evidence.first_room(self, limit: Candidate, start: Moment, cost: Cost) -> Int {
+  proved require @ledger.is_current(start) and limit.window.length <= @ledger.horizon
+  claim result >= start.micros()
+  claim every now: Moment {
+    if now >= start { @has_room(limit, now, cost) == (now.micros() >= result) }
+  }
+
+  upper = limit.upper else return start.micros()
+  if cost > upper { return Int.max_value() }
+  @ledger.drains_to(limit.window, upper - cost, start)
+}
+
+// Returns when a probe's wait really ends, if it would otherwise end at `at`. It's moved just once,
+// past the latest end of a surviving fixed window that's within the skew of `at`.
+pub fn Evidence.clear_of_ends(self, at: Moment) -> Moment {
+  claim at <= result <= at + @ledger.skew + @ledger.skew
+  claim every i, candidate in @candidates {
+    if @survives(i) { result >= candidate.window.clear_of_end(at, @ledger.skew) }
+  }
+
+  claim result == at or any i, candidate in @candidates {
+    @survives(i) and result == candidate.window.clear_of_end(at, @ledger.skew)
+  }
+
+  if @ledger.skew == 0s { return at }
+  var clear = at
+  for i, candidate in @candidates {
+    if @survives(i) {
+      clear = max(clear, candidate.window.clear_of_end(at, @ledger.skew))
+    }
+  }
+
+  clear
+}
