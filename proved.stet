@@ -2,7 +2,7 @@
 // only here for its proofs, and the package's users can't import it.
 
 import ./ratelearner { Combination, Cost, Learner, Plan, Quota, Window }
-import ./src/combination { all_have_room }
+import ./src/combination { all_accept }
 import ./src/evidence
 import ./src/ledger {
   Call, gives_result, is_timing, is_within_skew, load_of, worst_now, worst_view,
@@ -58,7 +58,7 @@ pub proof fn real_limits_fit(
       and every j in 0..k { windows[j].length < window.length }
   }
 
-  // It accepted a call just if every limit had room for it.
+  // It accepted a call just if every limit allowed it.
   require every index, call in calls {
     call.is_accepted == every k, seen in timings {
       load_of(seen[..index], windows[k], seen[index].at) + call.cost <= quotas[k]
@@ -68,7 +68,7 @@ pub proof fn real_limits_fit(
   claim learner.could_all_be_real(windows, quotas)
 
   prove every index, call in calls {
-    call.is_accepted == all_have_room(windows, quotas, calls[..index], call, skew)
+    call.is_accepted == all_accept(windows, quotas, calls[..index], call, skew)
   } by {
     prove every k, seen in timings {
       if call.is_accepted
@@ -205,10 +205,10 @@ pub proof fn safe_call_is_within_each_limit(
   require is_within_skew(learner.history(), made_at, seen, seen_at, window, learner.clock_skew())
 
   spec plan = learner.next_call(now, cost)
-  spec has_room = load_of(seen, window, seen_at) + cost <= quota
+  spec is_accepted = load_of(seen, window, seen_at) + cost <= quota
 
-  claim if not plan.is_probe and made_at >= plan.at { has_room }
-  claim if learner.next_safe_call(now, cost) is some(first) and made_at >= first { has_room }
+  claim if not plan.is_probe and made_at >= plan.at { is_accepted }
+  claim if learner.next_safe_call(now, cost) is some(first) and made_at >= first { is_accepted }
 
   prove learner.survivors().any(survivor => survivor.window == window and survivor.lower <= quota)
   if learner.may_call(made_at) {
@@ -328,5 +328,5 @@ pub proof fn other_survivors_hold_no_call(
 
   claim learner.next_call(now, cost).at == now
 
-  prove learner.is_backed(now, cost)
+  prove learner.is_safe_or_trial(now, cost)
 }

@@ -331,11 +331,11 @@ pub fn Learner.report(
 
   claim @probing.last_refusal
     == if succeeds and outcome is :refused { some(at) } else { old @probing.last_refusal }
-  claim @probing.was_backed
+  claim @probing.was_safe_or_trial
     == if succeeds and outcome is :refused {
-      (old self).is_backed(reported.sent, cost)
+      (old self).is_safe_or_trial(reported.sent, cost)
     } else {
-      old @probing.was_backed
+      old @probing.was_safe_or_trial
     }
 
   // Each refusal passes the turn on to the next surviving length.
@@ -381,8 +381,9 @@ pub fn Learner.report(
   if at < call.sent { fail :out_of_order(call.sent) }
   if cost > Int.max_value() - @evidence.ledger.spent { fail :total_cost_too_large }
 
-  is_lucky = call.is_accepted and @evidence.would_raise_bound(at, cost)
-  was_backed = not call.is_accepted and @evidence.first_backed(call.sent, cost) == call.sent
+  raises_bound = call.is_accepted and @evidence.would_raise_bound(at, cost)
+  was_safe_or_trial =
+    not call.is_accepted and @evidence.first_safe_or_trial(call.sent, cost) == call.sent
   limit_count = @evidence.limit_count()
   spec before = @evidence
   spec is_miss = not call.is_accepted and @is_safe_despite_skew(call.sent, cost)
@@ -397,10 +398,10 @@ pub fn Learner.report(
   moves_on = @evidence.limit_count() > limit_count
   if starts_over { @restarts += 1 }
   if not call.is_accepted {
-    @probing.note_refusal(at, was_backed, turn: @evidence.length_after(@probing.turn))
+    @probing.note_refusal(at, was_safe_or_trial, turn: @evidence.length_after(@probing.turn))
   }
 
-  if is_lucky or starts_over or moves_on { @probing.note_surprise() }
+  if raises_bound or starts_over or moves_on { @probing.reset_pause() }
 }
 
 // Returns the earliest sensible time for a call: as soon as it's safe, or sooner if a probe is due.
@@ -452,13 +453,18 @@ pub fn Learner.next_call(self, now: Moment, cost: Cost = 1) -> Plan {
   }
 
   start = @first_allowed(now)
-  backed = @next_backed_call(start, cost)
+  sooner_plan = @next_safe_call_or_trial(start, cost)
 
-  // Most calls are backed before the pause is over, which saves working out another probe's time.
-  if backed is some(plan) and plan.at <= @probing.earliest(start) { return plan }
+  // Most calls are safe or a trial before the pause is over, which saves working out another
+  // probe's time.
+  if sooner_plan is some(plan) and plan.at <= @probing.earliest(start) { return plan }
 
   probe = @next_paused_probe(start, cost)
-  if backed is some(plan) and plan.at <= probe { plan } else { Plan { at: probe, is_probe: true } }
+  if sooner_plan is some(plan) and plan.at <= probe {
+    plan
+  } else {
+    Plan { at: probe, is_probe: true }
+  }
 }
 
 // Returns the time for a probe that isn't a trial.
@@ -474,17 +480,17 @@ fn Learner.next_paused_probe(self, start: Moment, cost: Cost) -> Moment {
   probe = @probing.next_probe(
     start,
     moved: end => @evidence.clear_of_ends(end),
-    possible: () => @evidence.first_possible(start, cost),
+    possible: () => @evidence.first_chance(start, cost),
   )
 
   // Without turns, one limit might refuse every probe, and hide that another has been raised.
   end = @probing.turn_end() else return probe
-  in_turn = @evidence.first_test_of(@probing.turn, start, cost) else return probe
+  in_turn = @evidence.first_safe_except(@probing.turn, start, cost) else return probe
   if in_turn <= end { max(probe, in_turn) } else { probe }
 }
 
 // Plans a safe call or a trial, whichever can come first.
-fn Learner.next_backed_call(self, start: Moment, cost: Cost) -> Plan? {
+fn Learner.next_safe_call_or_trial(self, start: Moment, cost: Cost) -> Plan? {
   proved require @evidence.ledger.is_current(start)
   claim if result is some(plan) {
     plan.at >= start and plan.is_probe == not @is_safe_despite_skew(plan.at, cost)
@@ -506,7 +512,7 @@ fn Learner.next_backed_call(self, start: Moment, cost: Cost) -> Plan? {
   safe = @evidence.first_safe(start, cost)
   if safe == start { return Plan { at: start, is_probe: false } }
 
-  var trial = try @evidence.first_backed(start, cost)
+  var trial = try @evidence.first_safe_or_trial(start, cost)
   if @probing.last_refusal is some(last) {
     trial = max(trial, @evidence.clear_of_ends(last + @probing.trial_pause()))
   }
@@ -635,16 +641,16 @@ pub spec fn Learner.may_call(self, now: Moment) -> Bool {
   not @is_waiting(now) and @evidence.ledger.is_current(now)
 }
 
-// Whether some surviving combination is sure to accept a call.
-internal spec fn Learner.is_backed(self, now: Moment, cost: Cost) -> Bool {
-  @evidence.is_backed(now, cost)
+// Whether a call is within all the lower bounds of some one surviving combination.
+internal spec fn Learner.is_safe_or_trial(self, now: Moment, cost: Cost) -> Bool {
+  @evidence.is_safe_or_trial(now, cost)
 }
 
-// Whether the last refusal was of a call that no surviving combination was sure of, and came at
+// Whether the last refusal was of a call that was neither safe nor a trial, and came at
 // least four of the shortest pauses and twice the skew before `now`.
 internal spec fn Learner.is_past_plain_refusal(self, now: Moment) -> Bool {
   last = @probing.last_refusal else return false
-  not @probing.was_backed
+  not @probing.was_safe_or_trial
     and now >= last + @probing.shortest_pause * 4 + @clock_skew() + @clock_skew()
 }
 
@@ -653,14 +659,18 @@ pub spec fn Learner.is_probe_due(self, now: Moment, cost: Cost) -> Bool {
   @is_trial_due(now, cost) or (@has_paused(now, cost) and not @is_put_off(now, cost))
 }
 
-// Whether some surviving combination is sure to accept a call, and the shortest pause is over. It
-// takes a whole pause if one was sure of the refused call too, or the pause is at most four of
-// those.
+// Whether a trial is due. It waits for one pause after a refusal, or for just the shortest if the
+// pause is long and the refused call was neither safe nor a trial.
 spec fn Learner.is_trial_due(self, now: Moment, cost: Cost) -> Bool {
-  if not @is_backed(now, cost) { return false }
+  if not @is_safe_or_trial(now, cost) { return false }
   last = @probing.last_refusal else return true
   is_short = @probing.pause <= @probing.shortest_pause * 4
-  pause = if @probing.was_backed or is_short { @probing.pause } else { @probing.shortest_pause }
+  pause = if @probing.was_safe_or_trial or is_short {
+    @probing.pause
+  } else {
+    @probing.shortest_pause
+  }
+
   now >= @evidence.clear_of_ends(last + pause)
 }
 
@@ -679,8 +689,8 @@ spec fn Learner.is_put_off(self, now: Moment, cost: Cost) -> Bool {
   end = last + @probing.longest_pause + @probing.longest_pause
   @probing.pause * 4 >= @probing.longest_pause
     and now < end
-    and not @evidence.tests_only(@probing.turn, now, cost)
-    and @evidence.tests_only(@probing.turn, end, cost)
+    and not @evidence.is_safe_except(@probing.turn, now, cost)
+    and @evidence.is_safe_except(@probing.turn, end, cost)
 }
 
 // Whether a call would stay within the lower bound of every survivor.

@@ -36,13 +36,13 @@ pub spec fn explain_together(
 ) -> Bool {
   quotas.size == windows.size and every quota in quotas { quota >= 0 } and every i, call in calls {
     if i >= first {
-      call.is_accepted == all_have_room(windows, quotas, calls[..i], call, skew)
+      call.is_accepted == all_accept(windows, quotas, calls[..i], call, skew)
     }
   }
 }
 
-// Whether each limit has room for a call, with the timing that best suits the call's result.
-pub spec fn all_have_room(
+// Whether each limit would accept a call, with the timing that best suits the call's result.
+pub spec fn all_accept(
   windows: [Window],
   quotas: [Int],
   earlier: [Call],

@@ -7,7 +7,7 @@
 part proofs/combiner
 
 import ./candidate { Candidate }
-import ./combination { all_have_room }
+import ./combination { all_accept }
 import ./cover { LimitCount, Picks, Reach, are_smallest, first_reached, smallest_covers }
 import ./ledger { Call, Ledger, worst_load_of }
 import ./refusals {
@@ -126,7 +126,7 @@ pub spec fn Combiner.has_noted(
         refuse_all(quotas, picks, @refusals)
           == (refuse_all(quotas, picks, before)
             and (call.is_accepted
-              or not all_have_room(windows_at(picks, candidates), quotas, earlier, call, skew)))
+              or not all_accept(windows_at(picks, candidates), quotas, earlier, call, skew)))
       }
     }
   }

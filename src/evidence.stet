@@ -7,7 +7,7 @@ part knowledge, listing, pacing
 part proofs/evidence, proofs/learning, proofs/listing, proofs/surviving
 
 import ./candidate { Candidate, Quota }
-import ./combination { Combination, all_have_room, explain_together, is_allowed }
+import ./combination { Combination, all_accept, explain_together, is_allowed }
 import ./combiner { Combiner, windows_at }
 import ./cover { LimitCount, Picks, Reach, is_cover, is_reached }
 import ./ledger { Call, Cost, Ledger, kindest_load_of, least_load_of, load_of, worst_load_of }

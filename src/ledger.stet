@@ -91,7 +91,7 @@ pub fn Ledger.is_current(self, now: Moment) -> Bool {
   if @latest is some(latest) { now >= latest } else { true }
 }
 
-// Whether the call can come next: its times are in order, and the total has room for its cost.
+// Whether the call can come next: its times are in order, and its cost won't overflow the total.
 pub fn Ledger.can_record(self, call: Call) -> Bool {
   @is_current(call.sent) and call.sent <= call.at and call.cost <= Int.max_value() - @spent
 }

@@ -2,7 +2,7 @@
 
 part of evidence
 
-// Whether every survivor's lower bound has room for this call.
+// Whether a call is within every survivor's lower bound.
 pub spec fn Evidence.is_safe(self, now: Moment, cost: Cost) -> Bool {
   every i, candidate in @candidates {
     if @survives(i) {
@@ -11,7 +11,7 @@ pub spec fn Evidence.is_safe(self, now: Moment, cost: Cost) -> Bool {
   }
 }
 
-// Whether they all would, however the skew moves the ends of fixed windows.
+// Whether it is, however the skew moves the ends of fixed windows.
 pub spec fn Evidence.is_safe_despite_skew(self, now: Moment, cost: Cost) -> Bool {
   claim if result { @is_safe(now, cost) }
   claim if @ledger.skew == 0s { result == @is_safe(now, cost) }
@@ -63,32 +63,32 @@ pub fn Evidence.room(self, now: Moment) -> Int {
 
 // Whether a call is within all the lower bounds of some one surviving combination, however the skew
 // falls.
-pub spec fn Evidence.is_backed(self, now: Moment, cost: Cost) -> Bool {
-  any i, candidate in @candidates { candidate.fits() and @is_within(i, now, cost) }
+pub spec fn Evidence.is_safe_or_trial(self, now: Moment, cost: Cost) -> Bool {
+  any i, candidate in @candidates { candidate.fits() and @is_within_lower(i, now, cost) }
     or any picks in @combiner.covers {
-      every i in picks { @is_within(i, now, cost) }
+      every i in picks { @is_within_lower(i, now, cost) }
     }
 }
 
 // Whether it's within the lower bound of the candidate at this position.
-pub spec fn Evidence.is_within(self, position: Int, now: Moment, cost: Cost) -> Bool {
+pub spec fn Evidence.is_within_lower(self, position: Int, now: Moment, cost: Cost) -> Bool {
   @candidates.get(position) is some(candidate)
     and worst_load_of(@ledger.history, candidate.window, now, @ledger.skew) + cost
       <= candidate.lower
 }
 
-// Returns the first time from `start` on at which a call is backed, or none if it never will be.
-pub fn Evidence.first_backed(self, start: Moment, cost: Cost) -> Moment? {
+// Returns the first time from `start` on at which that's so, or none if it never will be.
+pub fn Evidence.first_safe_or_trial(self, start: Moment, cost: Cost) -> Moment? {
   proved require @ledger.is_current(start)
   claim if result is some(first) { first >= start }
   claim every now: Moment {
     if now >= start {
-      @is_backed(now, cost) == (result is some(first) and now >= first)
+      @is_safe_or_trial(now, cost) == (result is some(first) and now >= first)
     }
   }
 
   ready = List.filled_by(@candidates.size, i => {
-    if @survives(i) { @first_within(i, start, cost) } else { Int.max_value() }
+    if @survives(i) { @first_within_lower(i, start, cost) } else { Int.max_value() }
   })
 
   var first = @combiner.first_ready(ready)
@@ -97,9 +97,9 @@ pub fn Evidence.first_backed(self, start: Moment, cost: Cost) -> Moment? {
     invariant every now: Moment {
       if now >= start {
         (now.micros() >= first)
-          == (any j in 0..i { @candidates[j].fits() and @is_within(j, now, cost) }
+          == (any j in 0..i { @candidates[j].fits() and @is_within_lower(j, now, cost) }
             or any picks in @combiner.covers {
-              every j in picks { @is_within(j, now, cost) }
+              every j in picks { @is_within_lower(j, now, cost) }
             })
       }
     }
@@ -111,26 +111,26 @@ pub fn Evidence.first_backed(self, start: Moment, cost: Cost) -> Moment? {
 }
 
 // Whether a call is safe under all the survivors but those of this length.
-pub spec fn Evidence.tests_only(self, length: Duration, now: Moment, cost: Cost) -> Bool {
+pub spec fn Evidence.is_safe_except(self, length: Duration, now: Moment, cost: Cost) -> Bool {
   every i, candidate in @candidates {
-    if @survives(i) and candidate.window.length != length { @is_within(i, now, cost) }
+    if @survives(i) and candidate.window.length != length { @is_within_lower(i, now, cost) }
   }
 }
 
 // Returns the first time from `start` on at which that's so, or none if it never will be.
-pub fn Evidence.first_test_of(self, length: Duration, start: Moment, cost: Cost) -> Moment? {
+pub fn Evidence.first_safe_except(self, length: Duration, start: Moment, cost: Cost) -> Moment? {
   proved require @ledger.is_current(start)
   claim if result is some(first) { first >= start }
   claim every now: Moment {
     if now >= start {
-      @tests_only(length, now, cost) == (result is some(first) and now >= first)
+      @is_safe_except(length, now, cost) == (result is some(first) and now >= first)
     }
   }
 
   var micros = start.micros()
   for i, candidate in @candidates {
     if @survives(i) and candidate.window.length != length {
-      micros = max(micros, @first_within(i, start, cost))
+      micros = max(micros, @first_within_lower(i, start, cost))
     }
   }
 
@@ -168,11 +168,13 @@ pub spec fn Evidence.is_next_length(self, next: Duration, length: Duration) -> B
 
 // Returns the first time from `start` on at which a call is within a candidate's lower bound. It's
 // in microseconds, and lies beyond the last Moment if there's no such time.
-fn Evidence.first_within(self, position: Int, start: Moment, cost: Cost) -> Int {
+fn Evidence.first_within_lower(self, position: Int, start: Moment, cost: Cost) -> Int {
   proved require @ledger.is_current(start) and 0 <= position < @candidates.size
   claim result >= start.micros()
   claim every now: Moment {
-    if now >= start { @is_within(position, now, cost) == (now.micros() >= result) }
+    if now >= start {
+      @is_within_lower(position, now, cost) == (now.micros() >= result)
+    }
   }
 
   candidate = @candidates[position]
@@ -183,21 +185,22 @@ fn Evidence.first_within(self, position: Int, start: Moment, cost: Cost) -> Int 
 // Whether a call is within all the upper bounds of some one surviving combination, however the skew
 // falls.
 pub spec fn Evidence.has_chance(self, now: Moment, cost: Cost) -> Bool {
-  @candidates.any(candidate => candidate.fits() and @has_room(candidate, now, cost))
-    or any picks in @combiner.covers { @cover_has_room(picks, now, cost) }
+  @candidates.any(candidate => candidate.fits() and @is_within_upper(candidate, now, cost))
+    or any picks in @combiner.covers { @cover_has_chance(picks, now, cost) }
 }
 
-pub spec fn Evidence.cover_has_room(self, picks: Picks, now: Moment, cost: Cost) -> Bool {
-  @combiner.covers.has(picks) and every i in picks { @has_room(@bounds(picks, i), now, cost) }
+pub spec fn Evidence.cover_has_chance(self, picks: Picks, now: Moment, cost: Cost) -> Bool {
+  @combiner.covers.has(picks)
+    and every i in picks { @is_within_upper(@bounds(picks, i), now, cost) }
 }
 
-pub spec fn Evidence.has_room(self, limit: Candidate, now: Moment, cost: Cost) -> Bool {
+pub spec fn Evidence.is_within_upper(self, limit: Candidate, now: Moment, cost: Cost) -> Bool {
   needed = worst_load_of(@ledger.history, limit.window, now, @ledger.skew) + cost
   needed <= (limit.upper else needed)
 }
 
 // Returns the first time from `start` on at which a call has a chance, or none if it never will.
-pub fn Evidence.first_possible(self, start: Moment, cost: Cost) -> Moment? {
+pub fn Evidence.first_chance(self, start: Moment, cost: Cost) -> Moment? {
   proved require @ledger.is_current(start)
   claim every now: Moment {
     if now >= start {
@@ -209,7 +212,7 @@ pub fn Evidence.first_possible(self, start: Moment, cost: Cost) -> Moment? {
   for candidate in @candidates {
     if not candidate.fits() { continue }
     if candidate.upper is none { return start }
-    first = min(first, @first_room(candidate, start, cost))
+    first = min(first, @first_within_upper(candidate, start, cost))
   }
 
   spec single = first
@@ -219,11 +222,11 @@ pub fn Evidence.first_possible(self, start: Moment, cost: Cost) -> Moment? {
       if now >= start {
         (now.micros() >= first)
           == (now.micros() >= single
-            or any earlier in @combiner.covers[..done] { @cover_has_room(earlier, now, cost) })
+            or any earlier in @combiner.covers[..done] { @cover_has_chance(earlier, now, cost) })
       }
     }
 
-    first = @first_cover_room(picks, start, cost, first)
+    first = @first_cover_chance(picks, start, cost, first)
   }
 
   Moment.checked_from_micros(first)
@@ -231,14 +234,14 @@ pub fn Evidence.first_possible(self, start: Moment, cost: Cost) -> Moment? {
 
 // Returns the first time from `start` on at which a call is within all of a cover's upper bounds,
 // or `best` if that's sooner. Most covers can be given up at their first window.
-fn Evidence.first_cover_room(self, picks: Picks, start: Moment, cost: Cost, best: Int) -> Int {
+fn Evidence.first_cover_chance(self, picks: Picks, start: Moment, cost: Cost, best: Int) -> Int {
   proved require @ledger.is_current(start)
     and @combiner.covers.has(picks)
     and best >= start.micros()
   claim start.micros() <= result <= best
   claim every now: Moment {
     if now >= start {
-      (now.micros() >= result) == (now.micros() >= best or @cover_has_room(picks, now, cost))
+      (now.micros() >= result) == (now.micros() >= best or @cover_has_chance(picks, now, cost))
     }
   }
 
@@ -247,11 +250,11 @@ fn Evidence.first_cover_room(self, picks: Picks, start: Moment, cost: Cost, best
     invariant every now: Moment {
       if now >= start {
         (now.micros() >= ready)
-          == every i in picks[..done] { @has_room(@bounds(picks, i), now, cost) }
+          == every i in picks[..done] { @is_within_upper(@bounds(picks, i), now, cost) }
       }
     }
 
-    ready = max(ready, @first_room(@bounds(picks, own), start, cost))
+    ready = max(ready, @first_within_upper(@bounds(picks, own), start, cost))
     if ready >= best { return best }
   }
 
@@ -260,11 +263,13 @@ fn Evidence.first_cover_room(self, picks: Picks, start: Moment, cost: Cost, best
 
 // Returns the first time from `start` on at which a call is within a limit's upper bound. It's in
 // microseconds, and lies beyond the last Moment if there's no such time.
-fn Evidence.first_room(self, limit: Candidate, start: Moment, cost: Cost) -> Int {
+fn Evidence.first_within_upper(self, limit: Candidate, start: Moment, cost: Cost) -> Int {
   proved require @ledger.is_current(start) and limit.window.length <= @ledger.horizon
   claim result >= start.micros()
   claim every now: Moment {
-    if now >= start { @has_room(limit, now, cost) == (now.micros() >= result) }
+    if now >= start {
+      @is_within_upper(limit, now, cost) == (now.micros() >= result)
+    }
   }
 
   upper = limit.upper else return start.micros()

@@ -1,11 +1,14 @@
 // Decides when a call that isn't known to be safe is worth the risk. An accepted probe costs
 // nothing, so probes are held back only by refusals.
 //
-// A trial is a probe that some surviving combination is sure to accept. Its refusal would rule that
-// combination out, so it needn't wait as long as other probes.
+// A trial is a probe that's within all the lower bounds of some surviving combination. Its refusal
+// would rule that combination out, so it needn't wait as long as other probes.
 
 // How many pauses a probe may wait for a time at which it has a chance.
 const patience = 4
+
+// A pause is short while it's at most this many times the shortest.
+const short_pause_ratio = 4
 
 pub type Probing {
   pub readonly shortest_pause: Duration,
@@ -15,8 +18,8 @@ pub type Probing {
   pub readonly pause: Duration,
   pub readonly last_refusal: Moment? = none,
 
-  // Whether some surviving combination was sure that that call would be accepted.
-  pub readonly was_backed: Bool = false,
+  // Whether the call that was refused then was safe or a trial.
+  pub readonly was_safe_or_trial: Bool = false,
 
   // The length of the windows whose turn it is to be probed. It's 0s until a call is refused.
   pub readonly turn: Duration = 0s,
@@ -28,26 +31,27 @@ pub fn Probing.new(shortest_pause: Duration, longest_pause: Duration) -> Probing
   Probing { shortest_pause, longest_pause, pause: shortest_pause }
 }
 
-pub fn Probing.note_refusal(edit self, at: Moment, was_backed: Bool, turn: Duration) {
+pub fn Probing.note_refusal(edit self, at: Moment, was_safe_or_trial: Bool, turn: Duration) {
   // Calls that were refused together count as one, or a single burst would reach the longest pause.
   if @last_refusal is some(last) and at >= last + @pause {
     @pause = min(@pause * 2, @longest_pause)
   }
 
   @last_refusal = at
-  @was_backed = was_backed
+  @was_safe_or_trial = was_safe_or_trial
   @turn = turn
 }
 
 // Goes back to the shortest pause, because there's more to learn than we thought.
-pub fn Probing.note_surprise(edit self) { @pause = @shortest_pause }
+pub fn Probing.reset_pause(edit self) { @pause = @shortest_pause }
 
 // How long trials wait after the last refusal. If that was a trial's, they wait like other probes,
 // or a thousand survivors could bring a thousand refusals in a row. They wait out a short pause
 // too, since skipping it gains little, and brings more refusals while the learner keeps starting
 // over.
 pub fn Probing.trial_pause(self) -> Duration {
-  if @was_backed or @pause <= @shortest_pause * 4 { @pause } else { @shortest_pause }
+  is_short = @pause <= @shortest_pause * short_pause_ratio
+  if @was_safe_or_trial or is_short { @pause } else { @shortest_pause }
 }
 
 // Returns the latest time to which a probe may be put off, so that it tests just the length whose

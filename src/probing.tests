@@ -2,7 +2,10 @@ fn second(n: Int) -> Moment { Moment.from_seconds(n) }
 
 fn refused_at(seconds: [Int]) -> Probing {
   var probing = Probing.new(1s, 10s)
-  for n in seconds { probing.note_refusal(second(n), was_backed: false, turn: 1s) }
+  for n in seconds {
+    probing.note_refusal(second(n), was_safe_or_trial: false, turn: 1s)
+  }
+
   probing
 }
 
@@ -26,8 +29,8 @@ test probe {
   [0, 1, 3, 7, 15, 25], 0 => 35
 }
 
-test "a surprise goes back to the shortest pause" {
+test "a reset goes back to the shortest pause" {
   var probing = refused_at([0, 1, 3])
-  probing.note_surprise()
+  probing.reset_pause()
   expect probing.next_probe(second(3), at => at, () => second(3)) == second(4)
 }

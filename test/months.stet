@@ -6,7 +6,7 @@ import ratelearner { Learner, Options }
 
 type Limit { quota: Int, length: Duration, began: Moment = Moment.epoch(), used: Int = 0 }
 
-fn Limit.has_room(edit self, now: Moment) -> Bool {
+fn Limit.would_accept(edit self, now: Moment) -> Bool {
   if now >= @began + @length {
     @began = now.round_down(@length)
     @used = 0
@@ -17,7 +17,7 @@ fn Limit.has_room(edit self, now: Moment) -> Bool {
 
 fn call(edit limits: [Limit], now: Moment) -> Bool {
   for edit limit in limits {
-    if not limit.has_room(now) { return false }
+    if not limit.would_accept(now) { return false }
   }
 
   for edit limit in limits { limit.used += 1 }

@@ -74,7 +74,7 @@ pub fn Caller.run(edit self, time: Duration) -> Tally {
 // Like the HTTP header, this is in whole seconds. It's 0s for a call that will be accepted.
 fn retry_after(edit limits: [Service], now: Moment) -> Duration {
   var wait = 0s
-  for edit limit in limits { wait = max(wait, limit.time_to_room(now)) }
+  for edit limit in limits { wait = max(wait, limit.time_until_accepted(now)) }
   wait.micros().ceil_div(1_000_000) * 1s
 }
 

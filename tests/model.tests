@@ -27,7 +27,7 @@ type Model {
   restarts: Int = 0,
   wait_ends: List<Int> = [],
   pause: Int = shortest_pause,
-  refused_call_was_backed: Bool = false,
+  refused_safe_call_or_trial: Bool = false,
   turn: Int = 0,
 }
 
@@ -162,7 +162,7 @@ fn Model.verdicts(self, survivors: [Survivor], at: Int, cost: Int) -> List<Bool>
 }
 
 // Whether some combination would accept a call, whatever its quotas are.
-fn Model.is_backed(self, combinations: [Combination], at: Int, cost: Int) -> Bool {
+fn Model.is_safe_or_trial(self, combinations: [Combination], at: Int, cost: Int) -> Bool {
   combinations.any(limits => not @verdicts(limits, at, cost).has(false))
 }
 
@@ -183,7 +183,7 @@ fn Model.report(edit self, sent: Int, at: Int, cost: Int, outcome: Outcome, wait
 
     if raises_bound { @pause = shortest_pause }
   } else {
-    @refused_call_was_backed = @is_backed(before, sent, cost)
+    @refused_safe_call_or_trial = @is_safe_or_trial(before, sent, cost)
     if @last_refusal() is some(last) and at - last >= @pause {
       @pause = min(2 * @pause, longest_pause)
     }
@@ -263,9 +263,10 @@ fn Model.check_plan(self, learner: Learner, now: Int, cost: Int) {
       combinations.any(limits => { limits.all(limit => @verdicts([limit], at, cost).has(true)) })
 
     wait = if has_chance { @pause } else { min(4 * @pause, longest_pause) }
-    skips_pause = @pause > 4 * shortest_pause and not @refused_call_was_backed
+    skips_pause = @pause > 4 * shortest_pause and not @refused_safe_call_or_trial
     trial_wait = if skips_pause { shortest_pause } else { @pause }
-    is_trial = @is_backed(combinations, at, cost) and at >= @moved(survivors, last + trial_wait)
+    is_trial =
+      @is_safe_or_trial(combinations, at, cost) and at >= @moved(survivors, last + trial_wait)
     is_put_off = 4 * @pause >= longest_pause
       and in_turn is some(later)
       and at < later <= last + 2 * longest_pause
@@ -395,9 +396,9 @@ test "it agrees about a service that has three limits" {
     for _ in 0..30 {
       now += rng.below(2)
       cost = 1 + rng.below(3)
-      has_room =
+      is_accepted =
         limits.all(((guess, quota)) => guess.used(pair.model.calls, now, 0) + cost <= quota)
-      pair.report(now, cost, if has_room { :accepted } else { :refused }, 0)
+      pair.report(now, cost, if is_accepted { :accepted } else { :refused }, 0)
       pair.model.check_plan(pair.learner, now, 1 + rng.below(3))
       most_seen = max(most_seen, pair.learner.combinations()[0].limits.size)
     }

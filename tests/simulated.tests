@@ -10,7 +10,7 @@ pub data Service {
   most_used: Int = 0,
 }
 
-fn Service.has_room(edit self, now: Moment, cost: Int) -> Bool {
+fn Service.would_accept(edit self, now: Moment, cost: Int) -> Bool {
   first_counted = match @window.kind {
     :sliding => now - @window.length + 1us
     :fixed(offset) => (now - offset).round_down(@window.length) + offset
@@ -25,7 +25,7 @@ fn Service.has_room(edit self, now: Moment, cost: Int) -> Bool {
 }
 
 pub fn Service.call(edit self, now: Moment, cost: Int) -> Bool {
-  if not @has_room(now, cost) { return false }
+  if not @would_accept(now, cost) { return false }
   @charges.push_back((now, cost))
   @used += cost
   @most_used = max(@most_used, @used)
@@ -33,8 +33,8 @@ pub fn Service.call(edit self, now: Moment, cost: Int) -> Bool {
 }
 
 // Returns how long it is until a call that costs 1 would fit.
-pub fn Service.time_to_room(edit self, now: Moment) -> Duration {
-  if @has_room(now, 1) { return 0s }
+pub fn Service.time_until_accepted(edit self, now: Moment) -> Duration {
+  if @would_accept(now, 1) { return 0s }
   (at, _) = @charges[@charges.size - @quota]
   began = match @window.kind {
     :sliding => at
@@ -52,10 +52,10 @@ pub fn draw_kind(edit rng: random.Rng) -> Kind {
   if rng.below(2) == 0 { :sliding } else { :fixed(0s) }
 }
 
-// A service with several limits accepts a call if they all have room, and counts it against each.
+// A service with several limits accepts a call if they all would, and counts it against each.
 pub fn call_all(edit limits: [Service], now: Moment) -> Bool {
   for edit limit in limits {
-    if not limit.has_room(now, 1) { return false }
+    if not limit.would_accept(now, 1) { return false }
   }
 
   for edit limit in limits { expect limit.call(now, 1) }

@@ -23,12 +23,12 @@ fn Service.counts(self, earlier: Int, now: Int) -> Bool {
   (now - offset).floor_div(@length) == (earlier - offset).floor_div(@length)
 }
 
-fn Service.has_room(self, now: Int, cost: Int) -> Bool {
+fn Service.would_accept(self, now: Int, cost: Int) -> Bool {
   @charges.sum(charge => if @counts(charge.at, now) { charge.cost } else { 0 }) + cost <= @quota
 }
 
 fn Service.call(edit self, now: Int, cost: Int) -> Bool {
-  if not @has_room(now, cost) { return false }
+  if not @would_accept(now, cost) { return false }
   @charges.push(Charge { at: now, cost })
   true
 }
@@ -98,7 +98,7 @@ test "several real limits never make it start over, and few safe calls are refus
     sliding_now = judged + steady_ahead.clamp(-skew, skew)
     fixed_now = judged + attempt.ahead.clamp(-skew, skew)
     is_accepted = limits.all(limit => {
-      limit.has_room(if limit.offset is none { sliding_now } else { fixed_now }, attempt.cost)
+      limit.would_accept(if limit.offset is none { sliding_now } else { fixed_now }, attempt.cost)
     })
 
     if is_accepted {

@@ -33,7 +33,7 @@ proof fn explain_one_more(
   require first <= calls.size
   claim explain_together(windows, quotas, calls + [call], first, skew)
     == (explain_together(windows, quotas, calls, first, skew)
-      and call.is_accepted == all_have_room(windows, quotas, calls, call, skew))
+      and call.is_accepted == all_accept(windows, quotas, calls, call, skew))
 }
 
 proof fn still_sums_up(before: Knowledge, after: Knowledge, call: Call) {
@@ -73,8 +73,7 @@ proof fn still_sums_up(before: Knowledge, after: Knowledge, call: Call) {
     explain_one_more(windows, quotas, before.calls, call, before.first, before.skew)
     prove are_enough(quotas, picks, after.candidates)
       == (are_enough(quotas, picks, before.candidates)
-        and (not call.is_accepted
-          or all_have_room(windows, quotas, before.calls, call, before.skew)))
+        and (not call.is_accepted or all_accept(windows, quotas, before.calls, call, before.skew)))
   }
 }
 
@@ -102,7 +101,7 @@ proof fn count_rises(before: Knowledge, after: Knowledge, call: Call) {
     and after.is_true()
     and after.has_survivor()
 
-  spec is_surprise = not call.is_accepted and every i, candidate in before.candidates {
+  spec refuses_safe_call = not call.is_accepted and every i, candidate in before.candidates {
     if candidate.fits() or before.combiner.is_picked(i) {
       worst_load_of(before.calls, candidate.window, call.sent, before.skew) + call.cost
         <= candidate.lower
@@ -110,13 +109,13 @@ proof fn count_rises(before: Knowledge, after: Knowledge, call: Call) {
   }
 
   claim after.limit_count() >= before.limit_count()
-  claim if is_surprise { after.limit_count() > before.limit_count() }
+  claim if refuses_safe_call { after.limit_count() > before.limit_count() }
 
   something_fits(after)
   prove every windows: List<Window> {
     every quotas: List<Int> {
       if after.is_explained_by(windows, quotas) {
-        windows.size >= before.limit_count() + if is_surprise { 1 } else { 0 }
+        windows.size >= before.limit_count() + if refuses_safe_call { 1 } else { 0 }
       }
     }
   } by {
