@@ -13,6 +13,7 @@ import ./src/combination { explain_together, is_allowed }
 import ./src/cover
 import ./src/evidence { Evidence, Knowledge, explains }
 import ./src/ledger { Call, kindest_load_of, load_of }
+import ./src/micros { moment_of }
 import ./src/probing { Probing }
 import ./src/window { is_listed, list_windows }
 
@@ -383,7 +384,7 @@ pub fn Learner.report(
 
   raises_bound = call.is_accepted and @evidence.would_raise_bound(at, cost)
   was_safe_or_trial =
-    not call.is_accepted and @evidence.first_safe_or_trial(call.sent, cost) == call.sent
+    not call.is_accepted and @evidence.first_safe_or_trial(call.sent, cost) == call.sent.micros()
   limit_count = @evidence.limit_count()
   spec before = @evidence
   spec is_miss = not call.is_accepted and @is_safe_despite_skew(call.sent, cost)
@@ -480,13 +481,13 @@ fn Learner.next_paused_probe(self, start: Moment, cost: Cost) -> Moment {
   probe = @probing.next_probe(
     start,
     moved: end => @evidence.clear_of_ends(end),
-    possible: () => @evidence.first_chance(start, cost),
+    possible: () => Moment.checked_from_micros(@evidence.first_chance(start, cost)),
   )
 
   // Without turns, one limit might refuse every probe, and hide that another has been raised.
   end = @probing.turn_end() else return probe
-  in_turn = @evidence.first_safe_except(@probing.turn, start, cost) else return probe
-  if in_turn <= end { max(probe, in_turn) } else { probe }
+  in_turn = @evidence.first_safe_except(@probing.turn, start, cost)
+  if in_turn <= end.micros() { max(probe, moment_of(in_turn)) } else { probe }
 }
 
 // Plans a safe call or a trial, whichever can come first.
@@ -510,15 +511,15 @@ fn Learner.next_safe_call_or_trial(self, start: Moment, cost: Cost) -> Plan? {
   }
 
   safe = @evidence.first_safe(start, cost)
-  if safe == start { return Plan { at: start, is_probe: false } }
+  if safe == start.micros() { return Plan { at: start, is_probe: false } }
 
-  var trial = try @evidence.first_safe_or_trial(start, cost)
+  var trial = try Moment.checked_from_micros(@evidence.first_safe_or_trial(start, cost))
   if @probing.last_refusal is some(last) {
     trial = max(trial, @evidence.clear_of_ends(last + @probing.trial_pause()))
   }
 
-  if safe is some(at) and at <= trial {
-    Plan { at, is_probe: false }
+  if safe <= trial.micros() {
+    Plan { at: moment_of(safe), is_probe: false }
   } else {
     Plan { at: trial, is_probe: true }
   }
@@ -537,7 +538,7 @@ pub fn Learner.next_safe_call(self, now: Moment, cost: Cost = 1) -> Moment? {
       == (result is some(first) and at >= first)
   }
 
-  @evidence.first_safe(@first_allowed(now), cost)
+  Moment.checked_from_micros(@evidence.first_safe(@first_allowed(now), cost))
 }
 
 // Returns the most that a call made at `now` can cost and still be safe under every survivor. It's

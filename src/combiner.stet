@@ -10,6 +10,7 @@ import ./candidate { Candidate }
 import ./combination { all_accept }
 import ./cover { LimitCount, Picks, Reach, are_smallest, first_reached, smallest_covers }
 import ./ledger { Call, Ledger, worst_load_of }
+import ./micros { Micros, end_of_time }
 import ./refusals {
   Refusal, add_refusal, are_alike, are_enough, are_reaches, are_sized, is_choice, list_reaches,
   refuse, refuse_all,
@@ -49,25 +50,25 @@ pub fn Combiner.is_picked(self, position: Int) -> Bool {
 }
 
 // Given the time from which each window is ready, returns the first at which all of some cover's
-// are. With no covers, that's the largest Int.
-pub fn Combiner.first_ready(self, ready: [Int]) -> Int {
+// are. With no covers, that never comes.
+pub fn Combiner.first_ready(self, ready: [Micros]) -> Micros {
   proved require @covers.is_empty() or ready.size == @reaches.size
-  claim every time: Int {
-    if time < Int.max_value() {
+  claim every time: Micros {
+    if time < end_of_time {
       (time >= result) == any picks in @covers {
         every i in picks { time >= ready[i] }
       }
     }
   }
 
-  if @covers.is_empty() { return Int.max_value() }
+  if @covers.is_empty() { return end_of_time }
 
   // There may be millions of covers, but where they're alike, the first is as good as any.
   soonest = first_reached(@reaches, ready)
-  var first = Int.max_value()
+  var first = end_of_time
   for done, picks in @covers {
-    invariant every time: Int {
-      if time < Int.max_value() {
+    invariant every time: Micros {
+      if time < end_of_time {
         (time >= first) == any earlier in @covers[..done] {
           every i in earlier { time >= ready[i] }
         }
@@ -82,7 +83,7 @@ pub fn Combiner.first_ready(self, ready: [Int]) -> Int {
   first
 }
 
-fn last_ready(picks: Picks, ready: [Int]) -> Int {
+fn last_ready(picks: Picks, ready: [Micros]) -> Micros {
   proved require not picks.is_empty() and every i in picks { 0 <= i < ready.size }
   claim every i in picks { ready[i] <= result } and any i in picks { ready[i] == result }
 

@@ -1,6 +1,7 @@
 // Finds the smallest sets of windows, all of different lengths, that between them can explain every
 // refusal. It knows nothing of times or quotas.
 
+import ./micros { Micros, end_of_time }
 import ./window { Length }
 
 // How many limits a service has at once.
@@ -46,7 +47,7 @@ pub spec fn are_smallest(found: [Picks], reaches: [Reach], refusals: Int, most: 
 
 // Given the time from which each window is ready, returns the first at which every refusal can be
 // explained by one that is. No cover is ready before that.
-pub fn first_reached(reaches: [Reach], ready: [Int]) -> Int {
+pub fn first_reached(reaches: [Reach], ready: [Micros]) -> Micros {
   proved require not reaches.is_empty() and ready.size == reaches.size
   claim every picks: Picks {
     if not picks.is_empty() and is_cover(picks, reaches, reaches[0].explains.size) {
@@ -56,7 +57,7 @@ pub fn first_reached(reaches: [Reach], ready: [Int]) -> Int {
 
   var last = Int.min_value()
   for refusal in 0..reaches[0].explains.size {
-    var first = Int.max_value()
+    var first = end_of_time
     for i, reach in reaches {
       invariant every j in 0..i {
         if reaches[j].explains.get(refusal) == true { first <= ready[j] }

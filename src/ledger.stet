@@ -3,6 +3,7 @@
 
 part proofs/ledger, proofs/skew, proofs/timing
 
+import ./micros { Micros }
 import ./window { Length, Skew, Window }
 
 // A call has to cost something, since no quota would explain the refusal of a free one.
@@ -154,9 +155,8 @@ fn Ledger.spent_from(self, first: Int) -> Int {
 }
 
 // Returns the first time from `start` on at which the load is no more than `target`, if no more
-// calls are made, allowing for the skew. It's in microseconds, since it may lie beyond the last
-// Moment.
-pub fn Ledger.drains_to(self, window: Window, target: Total, start: Moment) -> Int {
+// calls are made, allowing for the skew.
+pub fn Ledger.drains_to(self, window: Window, target: Total, start: Moment) -> Micros {
   proved require @is_current(start) and window.length <= @horizon
   claim result >= start.micros()
   claim every now: Moment {

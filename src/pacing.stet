@@ -1,6 +1,45 @@
-// Works out when the survivors' bounds would allow a call.
+// Works out when the survivors' bounds would allow a call, however the skew falls.
+//
+// Most of this comes in pairs. A spec function says whether something holds of a call at one time,
+// and a `first_` function finds the first time from `start` on at which it does. With no more calls
+// the loads only fall, so it then holds for good.
 
 part of evidence
+
+// Whether a call is within one bound on a window's quota. It is if there's no such bound.
+pub spec fn Evidence.is_within(
+  self,
+  window: Window,
+  bound: Quota?,
+  now: Moment,
+  cost: Cost,
+) -> Bool {
+  needed = worst_load_of(@ledger.history, window, now, @ledger.skew) + cost
+  needed <= (bound else needed)
+}
+
+fn Evidence.first_within(self, window: Window, bound: Quota?, start: Moment, cost: Cost) -> Micros {
+  proved require @ledger.is_current(start) and window.length <= @ledger.horizon
+  claim result >= start.micros()
+  claim every now: Moment {
+    if now >= start {
+      @is_within(window, bound, now, cost) == (now.micros() >= result)
+    }
+  }
+
+  quota = bound else return start.micros()
+  if cost > quota { return end_of_time }
+  @ledger.drains_to(window, quota - cost, start)
+}
+
+pub spec fn Evidence.is_within_lower(self, position: Int, now: Moment, cost: Cost) -> Bool {
+  @candidates.get(position) is some(candidate)
+    and @is_within(candidate.window, candidate.lower, now, cost)
+}
+
+pub spec fn Evidence.is_within_upper(self, limit: Candidate, now: Moment, cost: Cost) -> Bool {
+  @is_within(limit.window, limit.upper, now, cost)
+}
 
 // Whether a call is within every survivor's lower bound.
 pub spec fn Evidence.is_safe(self, now: Moment, cost: Cost) -> Bool {
@@ -23,46 +62,43 @@ pub spec fn Evidence.is_safe_despite_skew(self, now: Moment, cost: Cost) -> Bool
   }
 }
 
-// Returns the first time from `start` on at which a call is safe, or none if it never will be.
-pub fn Evidence.first_safe(self, start: Moment, cost: Cost) -> Moment? {
+pub fn Evidence.first_safe(self, start: Moment, cost: Cost) -> Micros {
   proved require @ledger.is_current(start)
-  claim if result is some(first) { first >= start }
+  claim result >= start.micros()
+  claim every now: Moment {
+    if now >= start { @is_safe_despite_skew(now, cost) == (now.micros() >= result) }
+  }
+
+  @first_safe_except(none, start, cost)
+}
+
+// Whether a call is safe under all the survivors but those of this length.
+pub spec fn Evidence.is_safe_except(self, length: Duration?, now: Moment, cost: Cost) -> Bool {
+  every i, candidate in @candidates {
+    if @survives(i) and candidate.window.length != length { @is_within_lower(i, now, cost) }
+  }
+}
+
+pub fn Evidence.first_safe_except(self, length: Duration?, start: Moment, cost: Cost) -> Micros {
+  proved require @ledger.is_current(start)
+  claim result >= start.micros()
   claim every now: Moment {
     if now >= start {
-      @is_safe_despite_skew(now, cost) == (result is some(first) and now >= first)
+      @is_safe_except(length, now, cost) == (now.micros() >= result)
     }
   }
 
-  var micros = start.micros()
+  var first = start.micros()
   for i, candidate in @candidates {
-    invariant micros >= start.micros()
-
-    if not @survives(i) { continue }
-    if cost > candidate.lower { return none }
-    micros = max(micros, @ledger.drains_to(candidate.window, candidate.lower - cost, start))
+    if not @survives(i) or candidate.window.length == length { continue }
+    first = max(first, @first_within(candidate.window, candidate.lower, start, cost))
+    if first == end_of_time { return first }
   }
 
-  Moment.checked_from_micros(micros)
+  first
 }
 
-// Returns the most that a call can cost and be safe at `now`, or 0 if none would be.
-pub fn Evidence.room(self, now: Moment) -> Int {
-  proved require @ledger.is_current(now)
-  claim result >= 0
-  claim every cost: Cost { (cost <= result) == @is_safe_despite_skew(now, cost) }
-
-  var room = Int.max_value()
-  for i, candidate in @candidates {
-    if not @survives(i) { continue }
-    room = min(room, candidate.lower - @ledger.worst_load(candidate.window, now))
-    if room <= 0 { return 0 }
-  }
-
-  room
-}
-
-// Whether a call is within all the lower bounds of some one surviving combination, however the skew
-// falls.
+// Whether a call is within all the lower bounds of some one surviving combination.
 pub spec fn Evidence.is_safe_or_trial(self, now: Moment, cost: Cost) -> Bool {
   any i, candidate in @candidates { candidate.fits() and @is_within_lower(i, now, cost) }
     or any picks in @combiner.covers {
@@ -70,25 +106,20 @@ pub spec fn Evidence.is_safe_or_trial(self, now: Moment, cost: Cost) -> Bool {
     }
 }
 
-// Whether it's within the lower bound of the candidate at this position.
-pub spec fn Evidence.is_within_lower(self, position: Int, now: Moment, cost: Cost) -> Bool {
-  @candidates.get(position) is some(candidate)
-    and worst_load_of(@ledger.history, candidate.window, now, @ledger.skew) + cost
-      <= candidate.lower
-}
-
-// Returns the first time from `start` on at which that's so, or none if it never will be.
-pub fn Evidence.first_safe_or_trial(self, start: Moment, cost: Cost) -> Moment? {
+pub fn Evidence.first_safe_or_trial(self, start: Moment, cost: Cost) -> Micros {
   proved require @ledger.is_current(start)
-  claim if result is some(first) { first >= start }
+  claim result >= start.micros()
   claim every now: Moment {
-    if now >= start {
-      @is_safe_or_trial(now, cost) == (result is some(first) and now >= first)
-    }
+    if now >= start { @is_safe_or_trial(now, cost) == (now.micros() >= result) }
   }
 
   ready = List.filled_by(@candidates.size, i => {
-    if @survives(i) { @first_within_lower(i, start, cost) } else { Int.max_value() }
+    candidate = @candidates[i]
+    if @survives(i) {
+      @first_within(candidate.window, candidate.lower, start, cost)
+    } else {
+      end_of_time
+    }
   })
 
   var first = @combiner.first_ready(ready)
@@ -107,34 +138,100 @@ pub fn Evidence.first_safe_or_trial(self, start: Moment, cost: Cost) -> Moment? 
     if candidate.fits() { first = min(first, ready[i]) }
   }
 
-  Moment.checked_from_micros(first)
+  first
 }
 
-// Whether a call is safe under all the survivors but those of this length.
-pub spec fn Evidence.is_safe_except(self, length: Duration, now: Moment, cost: Cost) -> Bool {
-  every i, candidate in @candidates {
-    if @survives(i) and candidate.window.length != length { @is_within_lower(i, now, cost) }
-  }
+// Whether a call is within all the upper bounds of some one surviving combination.
+pub spec fn Evidence.has_chance(self, now: Moment, cost: Cost) -> Bool {
+  @candidates.any(candidate => candidate.fits() and @is_within_upper(candidate, now, cost))
+    or any picks in @combiner.covers { @cover_has_chance(picks, now, cost) }
 }
 
-// Returns the first time from `start` on at which that's so, or none if it never will be.
-pub fn Evidence.first_safe_except(self, length: Duration, start: Moment, cost: Cost) -> Moment? {
+pub fn Evidence.first_chance(self, start: Moment, cost: Cost) -> Micros {
   proved require @ledger.is_current(start)
-  claim if result is some(first) { first >= start }
+  claim every now: Moment {
+    if now >= start { @has_chance(now, cost) == (now.micros() >= result) }
+  }
+
+  var first = end_of_time
+  for candidate in @candidates {
+    if not candidate.fits() { continue }
+    if candidate.upper is none { return start.micros() }
+    first = min(first, @first_within(candidate.window, candidate.upper, start, cost))
+  }
+
+  spec single = first
+  for done, picks in @combiner.covers {
+    invariant start.micros() <= first <= single
+    invariant every now: Moment {
+      if now >= start {
+        (now.micros() >= first)
+          == (now.micros() >= single
+            or any earlier in @combiner.covers[..done] { @cover_has_chance(earlier, now, cost) })
+      }
+    }
+
+    first = @first_cover_chance(picks, start, cost, first)
+  }
+
+  first
+}
+
+// Whether a call is within all of one cover's upper bounds.
+pub spec fn Evidence.cover_has_chance(self, picks: Picks, now: Moment, cost: Cost) -> Bool {
+  @combiner.covers.has(picks)
+    and every i in picks { @is_within_upper(@bounds(picks, i), now, cost) }
+}
+
+// Returns `best` if that's sooner, so most covers can be given up at their first window.
+fn Evidence.first_cover_chance(
+  self,
+  picks: Picks,
+  start: Moment,
+  cost: Cost,
+  best: Micros,
+) -> Micros {
+  proved require @ledger.is_current(start)
+    and @combiner.covers.has(picks)
+    and best >= start.micros()
+  claim start.micros() <= result <= best
   claim every now: Moment {
     if now >= start {
-      @is_safe_except(length, now, cost) == (result is some(first) and now >= first)
+      (now.micros() >= result) == (now.micros() >= best or @cover_has_chance(picks, now, cost))
     }
   }
 
-  var micros = start.micros()
+  var ready = start.micros()
+  for done, own in picks {
+    invariant every now: Moment {
+      if now >= start {
+        (now.micros() >= ready)
+          == every i in picks[..done] { @is_within_upper(@bounds(picks, i), now, cost) }
+      }
+    }
+
+    limit = @bounds(picks, own)
+    ready = max(ready, @first_within(limit.window, limit.upper, start, cost))
+    if ready >= best { return best }
+  }
+
+  ready
+}
+
+// Returns the most that a call can cost and be safe at `now`, or 0 if none would be.
+pub fn Evidence.room(self, now: Moment) -> Int {
+  proved require @ledger.is_current(now)
+  claim result >= 0
+  claim every cost: Cost { (cost <= result) == @is_safe_despite_skew(now, cost) }
+
+  var room = Int.max_value()
   for i, candidate in @candidates {
-    if @survives(i) and candidate.window.length != length {
-      micros = max(micros, @first_within_lower(i, start, cost))
-    }
+    if not @survives(i) { continue }
+    room = min(room, candidate.lower - @ledger.worst_load(candidate.window, now))
+    if room <= 0 { return 0 }
   }
 
-  Moment.checked_from_micros(micros)
+  room
 }
 
 // Returns the survivors' next length above this one, or else their shortest.
@@ -164,117 +261,6 @@ pub spec fn Evidence.is_next_length(self, next: Duration, length: Duration) -> B
         if next > length { not (length < other < next) } else { next <= other <= length }
       }
     }
-}
-
-// Returns the first time from `start` on at which a call is within a candidate's lower bound. It's
-// in microseconds, and lies beyond the last Moment if there's no such time.
-fn Evidence.first_within_lower(self, position: Int, start: Moment, cost: Cost) -> Int {
-  proved require @ledger.is_current(start) and 0 <= position < @candidates.size
-  claim result >= start.micros()
-  claim every now: Moment {
-    if now >= start {
-      @is_within_lower(position, now, cost) == (now.micros() >= result)
-    }
-  }
-
-  candidate = @candidates[position]
-  if cost > candidate.lower { return Int.max_value() }
-  @ledger.drains_to(candidate.window, candidate.lower - cost, start)
-}
-
-// Whether a call is within all the upper bounds of some one surviving combination, however the skew
-// falls.
-pub spec fn Evidence.has_chance(self, now: Moment, cost: Cost) -> Bool {
-  @candidates.any(candidate => candidate.fits() and @is_within_upper(candidate, now, cost))
-    or any picks in @combiner.covers { @cover_has_chance(picks, now, cost) }
-}
-
-pub spec fn Evidence.cover_has_chance(self, picks: Picks, now: Moment, cost: Cost) -> Bool {
-  @combiner.covers.has(picks)
-    and every i in picks { @is_within_upper(@bounds(picks, i), now, cost) }
-}
-
-pub spec fn Evidence.is_within_upper(self, limit: Candidate, now: Moment, cost: Cost) -> Bool {
-  needed = worst_load_of(@ledger.history, limit.window, now, @ledger.skew) + cost
-  needed <= (limit.upper else needed)
-}
-
-// Returns the first time from `start` on at which a call has a chance, or none if it never will.
-pub fn Evidence.first_chance(self, start: Moment, cost: Cost) -> Moment? {
-  proved require @ledger.is_current(start)
-  claim every now: Moment {
-    if now >= start {
-      @has_chance(now, cost) == (result is some(earliest) and now >= earliest)
-    }
-  }
-
-  var first = Int.max_value()
-  for candidate in @candidates {
-    if not candidate.fits() { continue }
-    if candidate.upper is none { return start }
-    first = min(first, @first_within_upper(candidate, start, cost))
-  }
-
-  spec single = first
-  for done, picks in @combiner.covers {
-    invariant start.micros() <= first <= single
-    invariant every now: Moment {
-      if now >= start {
-        (now.micros() >= first)
-          == (now.micros() >= single
-            or any earlier in @combiner.covers[..done] { @cover_has_chance(earlier, now, cost) })
-      }
-    }
-
-    first = @first_cover_chance(picks, start, cost, first)
-  }
-
-  Moment.checked_from_micros(first)
-}
-
-// Returns the first time from `start` on at which a call is within all of a cover's upper bounds,
-// or `best` if that's sooner. Most covers can be given up at their first window.
-fn Evidence.first_cover_chance(self, picks: Picks, start: Moment, cost: Cost, best: Int) -> Int {
-  proved require @ledger.is_current(start)
-    and @combiner.covers.has(picks)
-    and best >= start.micros()
-  claim start.micros() <= result <= best
-  claim every now: Moment {
-    if now >= start {
-      (now.micros() >= result) == (now.micros() >= best or @cover_has_chance(picks, now, cost))
-    }
-  }
-
-  var ready = start.micros()
-  for done, own in picks {
-    invariant every now: Moment {
-      if now >= start {
-        (now.micros() >= ready)
-          == every i in picks[..done] { @is_within_upper(@bounds(picks, i), now, cost) }
-      }
-    }
-
-    ready = max(ready, @first_within_upper(@bounds(picks, own), start, cost))
-    if ready >= best { return best }
-  }
-
-  ready
-}
-
-// Returns the first time from `start` on at which a call is within a limit's upper bound. It's in
-// microseconds, and lies beyond the last Moment if there's no such time.
-fn Evidence.first_within_upper(self, limit: Candidate, start: Moment, cost: Cost) -> Int {
-  proved require @ledger.is_current(start) and limit.window.length <= @ledger.horizon
-  claim result >= start.micros()
-  claim every now: Moment {
-    if now >= start {
-      @is_within_upper(limit, now, cost) == (now.micros() >= result)
-    }
-  }
-
-  upper = limit.upper else return start.micros()
-  if cost > upper { return Int.max_value() }
-  @ledger.drains_to(limit.window, upper - cost, start)
 }
 
 // Returns when a probe's wait really ends, if it would otherwise end at `at`. It's moved just once,
