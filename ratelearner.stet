@@ -13,7 +13,6 @@ import ./src/combination { explain_together, is_allowed }
 import ./src/cover
 import ./src/evidence { Evidence, Knowledge, explains }
 import ./src/ledger { Call, kindest_load_of, load_of }
-import ./src/micros { moment_of }
 import ./src/probing { Probing }
 import ./src/window { is_listed, list_windows }
 
@@ -454,75 +453,9 @@ pub fn Learner.next_call(self, now: Moment, cost: Cost = 1) -> Plan {
   }
 
   start = @first_allowed(now)
-  sooner_plan = @next_safe_call_or_trial(start, cost)
-
-  // Most calls are safe or a trial before the pause is over, which saves working out another
-  // probe's time.
-  if sooner_plan is some(plan) and plan.at <= @probing.earliest(start) { return plan }
-
-  probe = @next_paused_probe(start, cost)
-  if sooner_plan is some(plan) and plan.at <= probe {
-    plan
-  } else {
-    Plan { at: probe, is_probe: true }
-  }
-}
-
-// Returns the time for a probe that isn't a trial.
-fn Learner.next_paused_probe(self, start: Moment, cost: Cost) -> Moment {
-  proved require @evidence.ledger.is_current(start)
-  claim result >= start
-  claim every now: Moment {
-    if now >= start {
-      (now >= result) == (@has_paused(now, cost) and not @is_put_off(now, cost))
-    }
-  }
-
-  probe = @probing.next_probe(
-    start,
-    moved: end => @evidence.clear_of_ends(end),
-    possible: () => Moment.checked_from_micros(@evidence.first_chance(start, cost)),
-  )
-
-  // Without turns, one limit might refuse every probe, and hide that another has been raised.
-  end = @probing.turn_end() else return probe
-  in_turn = @evidence.first_safe_except(@probing.turn, start, cost)
-  if in_turn <= end.micros() { max(probe, moment_of(in_turn)) } else { probe }
-}
-
-// Plans a safe call or a trial, whichever can come first.
-fn Learner.next_safe_call_or_trial(self, start: Moment, cost: Cost) -> Plan? {
-  proved require @evidence.ledger.is_current(start)
-  claim if result is some(plan) {
-    plan.at >= start and plan.is_probe == not @is_safe_despite_skew(plan.at, cost)
-  }
-
-  claim every now: Moment {
-    if now >= start {
-      (result is some(plan) and now >= plan.at)
-        == (@is_safe_despite_skew(now, cost) or @is_trial_due(now, cost))
-    }
-  }
-
-  claim every later: Moment {
-    if result is some(plan) and later >= plan.at and not plan.is_probe {
-      @is_safe_despite_skew(later, cost)
-    }
-  }
-
   safe = @evidence.first_safe(start, cost)
-  if safe == start.micros() { return Plan { at: start, is_probe: false } }
-
-  var trial = try Moment.checked_from_micros(@evidence.first_safe_or_trial(start, cost))
-  if @probing.last_refusal is some(last) {
-    trial = max(trial, @evidence.clear_of_ends(last + @probing.trial_pause()))
-  }
-
-  if safe <= trial.micros() {
-    Plan { at: moment_of(safe), is_probe: false }
-  } else {
-    Plan { at: trial, is_probe: true }
-  }
+  at = @probing.first_due(@evidence, start, cost, safe)
+  Plan { at, is_probe: at.micros() < safe }
 }
 
 // Returns the earliest time from `now` on at which a call is safe under every survivor. Returns
@@ -657,41 +590,7 @@ internal spec fn Learner.is_past_plain_refusal(self, now: Moment) -> Bool {
 
 // Whether a call that isn't safe is worth the risk.
 pub spec fn Learner.is_probe_due(self, now: Moment, cost: Cost) -> Bool {
-  @is_trial_due(now, cost) or (@has_paused(now, cost) and not @is_put_off(now, cost))
-}
-
-// Whether a trial is due. It waits for one pause after a refusal, or for just the shortest if the
-// pause is long and the refused call was neither safe nor a trial.
-spec fn Learner.is_trial_due(self, now: Moment, cost: Cost) -> Bool {
-  if not @is_safe_or_trial(now, cost) { return false }
-  last = @probing.last_refusal else return true
-  is_short = @probing.pause <= @probing.shortest_pause * 4
-  pause = if @probing.was_safe_or_trial or is_short {
-    @probing.pause
-  } else {
-    @probing.shortest_pause
-  }
-
-  now >= @evidence.clear_of_ends(last + pause)
-}
-
-// Whether it's one pause after the last refusal, if some surviving combination might accept a call,
-// and otherwise four. Like a trial's, that wait is kept clear of fixed windows' ends.
-spec fn Learner.has_paused(self, now: Moment, cost: Cost) -> Bool {
-  last = @probing.last_refusal else return true
-  pauses = if @evidence.has_chance(now, cost) { 1 } else { 4 }
-  now >= @evidence.clear_of_ends(last + min(@probing.pause * pauses, @probing.longest_pause))
-}
-
-// Whether a probe would test a length out of turn, and needn't if it waited. That only counts once
-// four pauses reach the longest, and until two of the longest after the last refusal.
-spec fn Learner.is_put_off(self, now: Moment, cost: Cost) -> Bool {
-  last = @probing.last_refusal else return false
-  end = last + @probing.longest_pause + @probing.longest_pause
-  @probing.pause * 4 >= @probing.longest_pause
-    and now < end
-    and not @evidence.is_safe_except(@probing.turn, now, cost)
-    and @evidence.is_safe_except(@probing.turn, end, cost)
+  @probing.is_due(@evidence, now, cost)
 }
 
 // Whether a call would stay within the lower bound of every survivor.
