@@ -156,41 +156,10 @@ pub proof fn any_timings_explain(
   }
 }
 
-// Take any limit that explains the retained calls, and a service with that limit whose clock is
-// within the skew of ours. It accepts a call that was planned as safe, however late that's judged,
-// and whenever it judged the earlier ones, from their sending to their answers.
-pub proof fn safe_call_is_accepted(
-  learner: Learner,
-  now: Moment,
-  cost: Cost,
-  made_at: Moment,
-  window: Window,
-  quota: Quota,
-  seen: [Call],
-  seen_at: Moment,
-) {
-  require learner.considers(window) and learner.is_explained_by(window, quota)
-  require is_within_skew(learner.history(), made_at, seen, seen_at, window, learner.clock_skew())
-
-  spec plan = learner.next_call(now, cost)
-  spec is_accepted = load_of(seen, window, seen_at) + cost <= quota
-
-  claim if not plan.is_probe and made_at >= plan.at { is_accepted }
-  claim if learner.next_safe_call(now, cost) is some(first) and made_at >= first { is_accepted }
-
-  if learner.may_call(made_at) {
-    ledger.worst_load_is_enough(
-      learner.history(),
-      made_at,
-      seen,
-      seen_at,
-      window,
-      learner.clock_skew(),
-    )
-  }
-}
-
-// The same goes for each limit of a surviving combination, with any quota that it can have there.
+// Take any limit of a surviving combination, with any quota that it can have there, and a service
+// with that limit whose clock is within the skew of ours. It accepts a call that was planned as
+// safe, however late that's judged, and whenever it judged the earlier ones, from their sending to
+// their answers. So does a listed limit that explains the retained calls by itself.
 pub proof fn safe_call_is_within_each_limit(
   learner: Learner,
   now: Moment,
@@ -202,6 +171,7 @@ pub proof fn safe_call_is_within_each_limit(
   seen_at: Moment,
 ) {
   require learner.knowledge().can_survive_with(window, quota)
+    or (learner.considers(window) and learner.is_explained_by(window, quota))
   require is_within_skew(learner.history(), made_at, seen, seen_at, window, learner.clock_skew())
 
   spec plan = learner.next_call(now, cost)

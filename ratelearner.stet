@@ -205,25 +205,9 @@ pub fn Learner.survivors(self) -> List<Candidate> {
 
   // Each one's bounds hold just the quotas that it can have in some surviving combination.
   claim every survivor in result {
-    survivor.admits(survivor.lower) and every quota: Quota {
-      survivor.admits(quota) == @knowledge().can_survive_with(survivor.window, quota)
-    }
-  }
-
-  // Users read the bounds themselves, so this says the same without `admits`.
-  claim every survivor in result {
-    every quota: Quota {
+    survivor.lower <= (survivor.upper else survivor.lower) and every quota: Quota {
       (survivor.lower <= quota <= (survivor.upper else quota))
         == @knowledge().can_survive_with(survivor.window, quota)
-    }
-  }
-
-  // While one limit is enough, those are the quotas that explain the retained calls by themselves.
-  claim if @limit_count() == 1 {
-    every survivor in result {
-      every quota: Quota {
-        survivor.admits(quota) == @is_explained_by(survivor.window, quota)
-      }
     }
   }
 
@@ -236,20 +220,21 @@ pub fn Learner.survivors(self) -> List<Candidate> {
     }
   }
 
-  // Nor is any that would explain the retained calls by itself.
+  // The rest is about single limits, in terms that users' own proofs can name. One that explains
+  // the retained calls by itself, as a service's one real limit does, is never ruled out.
   claim every window: Window {
     every quota: Quota {
       if @considers(window) and @is_explained_by(window, quota) {
-        result.any(survivor => survivor.window == window)
+        result.any(survivor => survivor.window == window and survivor.admits(quota))
       }
     }
   }
 
-  // The service's real limit is never ruled out.
-  claim every window: Window {
-    every quota: Quota {
-      if @could_be_real(window, quota) {
-        result.any(survivor => survivor.window == window and survivor.admits(quota))
+  // While one limit is enough, the bounds hold no other quotas.
+  claim if @limit_count() == 1 {
+    every survivor in result {
+      every quota: Quota {
+        survivor.admits(quota) == @is_explained_by(survivor.window, quota)
       }
     }
   }
@@ -294,14 +279,7 @@ pub fn Learner.report(
     @restarts == old @restarts + 1 and @first_retained() == (old self).history().size
   }
 
-  // So it never does while the service's real limit is listed.
-  claim every window: Window {
-    every quota: Quota {
-      if @could_be_real(window, quota) { @restarts == old @restarts }
-    }
-  }
-
-  // Nor while its limits are an allowed combination.
+  // So it never does while the service's real limits are an allowed combination.
   claim every windows: List<Window> {
     every quotas: List<Int> {
       if @could_all_be_real(windows, quotas) { @restarts == old @restarts }
@@ -411,18 +389,7 @@ pub fn Learner.next_call(self, now: Moment, cost: Cost = 1) -> Plan {
 
   // A call that isn't a probe is safe, even if it's made late.
   claim every later: Moment {
-    if later >= result.at and not result.is_probe {
-      @is_safe(later, cost) and @is_safe_despite_skew(later, cost)
-    }
-  }
-
-  // So the real service doesn't refuse it.
-  claim every window: Window {
-    every quota: Quota {
-      if @could_be_real(window, quota) and not result.is_probe {
-        load_of(@history(), window, result.at) + cost <= quota
-      }
-    }
+    if later >= result.at and not result.is_probe { @is_safe_despite_skew(later, cost) }
   }
 
   // No time that's safe despite the skew is passed over, and no such call is marked as a probe.
@@ -462,10 +429,6 @@ pub fn Learner.next_call(self, now: Moment, cost: Cost = 1) -> Plan {
 // none if only a probe could show that a call of this cost is ever allowed.
 pub fn Learner.next_safe_call(self, now: Moment, cost: Cost = 1) -> Moment? {
   claim if result is some(first) { first >= now and @may_call(first) }
-  claim every at: Moment {
-    if result is some(first) and at >= first { @is_safe(at, cost) }
-  }
-
   claim every at: Moment {
     (at >= now and @may_call(at) and @is_safe_despite_skew(at, cost))
       == (result is some(first) and at >= first)
@@ -554,6 +517,9 @@ spec fn Learner.is_outgrown_by(self, call: Call) -> Bool {
 
 // Whether this limit is among the candidates, and explains every call that was ever reported.
 pub spec fn Learner.could_be_real(self, window: Window, quota: Int) -> Bool {
+  claim if quota >= 0 { result == @could_all_be_real([window], [quota]) }
+  claim if result { @is_explained_by(window, quota) }
+
   @considers(window) and explains(window, quota, @history(), 0, @clock_skew())
 }
 
@@ -593,12 +559,20 @@ pub spec fn Learner.is_probe_due(self, now: Moment, cost: Cost) -> Bool {
   @probing.is_due(@evidence, now, cost)
 }
 
-// Whether a call would stay within the lower bound of every survivor.
-pub spec fn Learner.is_safe(self, now: Moment, cost: Cost) -> Bool { @evidence.is_safe(now, cost) }
-
-// Whether it would even if each fixed window ended up to `clock_skew` sooner or later.
+// Whether a call is within every survivor's lower bound, even if each fixed window ends up to
+// `clock_skew` sooner or later. This is what "safe" means in README.md and all through the package.
 pub spec fn Learner.is_safe_despite_skew(self, now: Moment, cost: Cost) -> Bool {
+  claim if result { @is_safe(now, cost) }
   claim if @clock_skew() == 0s { result == @is_safe(now, cost) }
 
   @evidence.is_safe_despite_skew(now, cost)
+}
+
+// Whether it would be if there were no skew. Despite its name, this says less than "safe" does.
+pub spec fn Learner.is_safe(self, now: Moment, cost: Cost) -> Bool {
+  every i, candidate in @evidence.candidates {
+    if @evidence.survives(i) {
+      load_of(@history(), candidate.window, now) + cost <= candidate.lower
+    }
+  }
 }

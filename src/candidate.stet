@@ -21,6 +21,8 @@ Candidate is Shown {
 
 // Whether the quota is within the bounds.
 pub fn Candidate.admits(self, quota: Quota) -> Bool {
+  claim result == (@lower <= quota <= (@upper else quota))
+
   quota >= @lower and if @upper is some(upper) { quota <= upper } else { true }
 }
 

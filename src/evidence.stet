@@ -10,7 +10,7 @@ import ./candidate { Candidate, Quota }
 import ./combination { Combination, all_accept, explain_together, is_allowed }
 import ./combiner { Combiner, windows_at }
 import ./cover { LimitCount, Picks, Reach, is_cover, is_reached }
-import ./ledger { Call, Cost, Ledger, kindest_load_of, least_load_of, load_of, worst_load_of }
+import ./ledger { Call, Cost, Ledger, kindest_load_of, least_load_of, worst_load_of }
 import ./micros { Micros, end_of_time }
 import ./refusals {
   Refusal, are_enough, are_reaches, are_sized, bounds_in, is_choice, is_possible, refuse,

@@ -41,20 +41,8 @@ pub spec fn Evidence.is_within_upper(self, limit: Candidate, now: Moment, cost: 
   @is_within(limit.window, limit.upper, now, cost)
 }
 
-// Whether a call is within every survivor's lower bound.
-pub spec fn Evidence.is_safe(self, now: Moment, cost: Cost) -> Bool {
-  every i, candidate in @candidates {
-    if @survives(i) {
-      load_of(@ledger.history, candidate.window, now) + cost <= candidate.lower
-    }
-  }
-}
-
-// Whether it is, however the skew moves the ends of fixed windows.
+// Whether a call is safe, which is to say within every survivor's lower bound.
 pub spec fn Evidence.is_safe_despite_skew(self, now: Moment, cost: Cost) -> Bool {
-  claim if result { @is_safe(now, cost) }
-  claim if @ledger.skew == 0s { result == @is_safe(now, cost) }
-
   every i, candidate in @candidates {
     if @survives(i) {
       worst_load_of(@ledger.history, candidate.window, now, @ledger.skew) + cost <= candidate.lower

@@ -147,12 +147,4 @@ pub proof fn real_limits_explain(before: Evidence, after: Evidence) {
       }
     }
   }
-
-  claim every candidate in after.candidates {
-    every quota: Quota {
-      if explains(candidate.window, quota, calls, 0, skew) { can_explain }
-    }
-  } by {
-    one_window([candidate.window], [quota], calls, before.first_retained.index, skew)
-  }
 }
