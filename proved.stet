@@ -91,7 +91,7 @@ pub proof fn few_safe_calls_are_refused(
   quotas: List<Int>,
 ) {
   require learner.could_all_be_real(windows, quotas)
-  claim learner.refused_safe_calls() <= windows.size - 1
+  claim learner.refused_safe_calls <= windows.size - 1
   claim learner.limit_count() < windows.size
     or learner.combinations().any(found => found.windows() == windows)
 

@@ -103,12 +103,10 @@ pub type Learner {
   // How many times nothing fitted, so that the learner started over.
   pub readonly restarts: Int = 0,
 
-  // How many safe calls have been refused since then.
-  misses: ProofOnly<Count> = proof_only(Count { value: 0 }),
+  // How many calls have been refused since then, although they were safe when they were sent.
+  internal readonly refused_safe_calls: ProofOnly<Int> = proof_only(0),
 }
-  claim 0 <= @misses.value < @limit_count()
-
-spec data Count { value: Int }
+  claim 0 <= @refused_safe_calls < @limit_count()
 
 // Starts with a sliding and a fixed candidate for each of the plausible window lengths.
 pub fn Learner.new(lengths: [Duration], options: Options = Options {}) -> Learner fails SetupError {
@@ -121,7 +119,7 @@ pub fn Learner.new(lengths: [Duration], options: Options = Options {}) -> Learne
   claim if succeeds {
     result.history().is_empty()
       and result.restarts == 0
-      and result.refused_safe_calls() == 0
+      and result.refused_safe_calls == 0
       and result.limit_count() == 1
       and result.wait_until is none
       and result.probing.last_refusal is none
@@ -287,15 +285,15 @@ pub fn Learner.report(
   }
 
   // Each refusal of a safe call is counted, until it starts over.
-  claim @refused_safe_calls()
+  claim @refused_safe_calls
     == if @restarts > old @restarts {
       0
     } else if succeeds
         and outcome is :refused
         and (old self).is_safe_despite_skew(reported.sent, cost) {
-          (old self).refused_safe_calls() + 1
+          old @refused_safe_calls + 1
         } else {
-          (old self).refused_safe_calls()
+          old @refused_safe_calls
         }
 
   claim if @restarts > old @restarts {
@@ -364,14 +362,11 @@ pub fn Learner.report(
     not call.is_accepted and @evidence.first_safe_or_trial(call.sent, cost) == call.sent.micros()
   limit_count = @evidence.limit_count()
   spec before = @evidence
-  spec is_miss = not call.is_accepted and @is_safe_despite_skew(call.sent, cost)
+  spec refuses_safe_call = not call.is_accepted and @is_safe_despite_skew(call.sent, cost)
   starts_over = @evidence.add(call)
   proof evidence.real_limits_explain(before, @evidence)
-  @misses = proof_only(
-    Count {
-      value: if starts_over { 0 } else if is_miss { @misses.value + 1 } else { @misses.value },
-    }
-  )
+  spec refusals = @refused_safe_calls + if refuses_safe_call { 1 } else { 0 }
+  @refused_safe_calls = proof_only(if starts_over { 0 } else { refusals })
 
   moves_on = @evidence.limit_count() > limit_count
   if starts_over { @restarts += 1 }
@@ -489,10 +484,6 @@ pub spec fn Learner.limit_count(self) -> Int {
 
   @evidence.limit_count()
 }
-
-// How many calls have been refused since the learner last started over, although they were safe
-// when they were sent.
-internal spec fn Learner.refused_safe_calls(self) -> Int { @misses.value }
 
 // The retained calls, with the definitions of which combinations fit them and which survive.
 internal spec fn Learner.knowledge(self) -> Knowledge { @evidence.knowledge() }

@@ -29,6 +29,8 @@ pub spec fn explains(window: Window, quota: Int, calls: [Call], first: Int, skew
   }
 }
 
+// An index into the history. That list is never stored, so to the prover it can be any size. A bare
+// ProofOnly<Int> would have just 64 bits, but an Int in a spec type has no limit.
 pub spec data Position { index: Int }
 
 pub type Evidence {
