@@ -1,12 +1,23 @@
 # ratelearner
-A Stet package for calling a service that refuses excess calls without saying what its limit is.
-You list plausible window lengths, and report how each call went. For each length, as a fixed and as
-a sliding window, the learner keeps bounds on the quota and drops the candidates that the evidence
-contradicts. It tells you when to make the next call, probes now and then, and starts over when
-nothing fits. It can also [size a batch](#sizing-a-batch), and learn
-[several limits](#several-limits) at once. It never reads the clock, sleeps or makes a call itself.
+This Stet package is for programs that call a service which refuses excess calls without saying what
+its limit is. It works out the limit from the calls that are accepted and refused, and tells you when
+to make each call, so that you use nearly all of the quota and are seldom refused.
 
-Add it with `stet add PATH_TO_THIS_FOLDER local/ratelearner`, and then:
+You list the window lengths that seem plausible, such as a second, a minute and an hour. The learner
+tries each one as a *sliding* window, which always ends at the present, and as a *fixed* one, which
+starts afresh at set times. For each of those candidates it keeps a lower and an upper bound on the
+quota, and it drops any that your results contradict. The rest are the *survivors*. If none is left,
+it starts over.
+
+A call that's within every survivor's lower bound is *safe*. Any other call is a *probe*, which may
+be refused, and is how the learner finds out more. It can also [size a batch](#sizing-a-batch), and
+learn [several limits](#several-limits) at once. It never reads the clock, sleeps or makes a call
+itself.
+
+## Finding a limit
+In your own project, run `stet add PATH_TO_THIS_FOLDER local/ratelearner`. Then save this as
+src/main.stet, and run `stet run src/main.stet`. For each call, it asks the learner for a time,
+sleeps until then, and reports what happened.
 
 ```stet
 import clock
@@ -14,28 +25,45 @@ import local/ratelearner { Learner, Options, Outcome }
 
 data Interrupted {}
 
-// Make your own call here, and return its outcome and any wait that the service asked for. After an
-// unrelated error, return a wait of your own, or the next call may come at once.
-fn call_service() -> (Outcome, Duration) { (:accepted, 0s) }
+// This pretend service takes five calls in any two seconds. Make your own call here instead, and
+// return its outcome and any wait that the service asked for.
+fn call_service(edit accepted: List<Moment>) -> (Outcome, Duration) {
+  now = Clock.now()
+  accepted.retain(at => now - at < 2s)
+  if accepted.size >= 5 { return (:refused, 0s) }
+  accepted.push(now)
+  (:accepted, 0s)
+}
 
 fn main() {
-  var learner = Learner.new([1s, 1m, 1h], Options { clock_skew: 50ms })
-  for _ in 0..100 {
+  var learner = Learner.new([1s, 2s, 1m], Options { clock_skew: 50ms })
+  var accepted = List<Moment>()
+  for _ in 0..30 {
     plan = learner.next_call(Clock.now(), cost: 1)
     if clock.sleep_until(plan.at) is not :woke { fail Interrupted {} }
 
     // Each max keeps the times in order if the clock is set back.
     sent = max(Clock.now(), plan.at)
-    (outcome, wait) = call_service()
+    (outcome, wait) = call_service(edit accepted)
     learner.report(max(Clock.now(), sent), 1, outcome, wait, sent)
   }
 
-  for survivor in learner.survivors() { Console.print("{survivor}") }
+  for survivor in learner.survivors() { Console.print("Still fits: {survivor}") }
 }
 ```
 
-demo/main.stet is a whole program, which finds a pretend service's limit in about 11 seconds.
+After about 11 seconds, it prints the one candidate that's left:
 
+```
+Still fits: 5 per sliding 2s
+```
+
+Report a call as `:accepted` if the service charged for it, even if the answer was an error such as
+a 404. Report it as `:refused` if it was over the quota, as with a 429. Anything else, such as a lost
+connection, is an `:unrelated_error`. Give a wait of your own with one of those, or the next call
+may come at once.
+
+## Calls and options
 | Call | What it does |
 |-|-|
 | `Learner.new(lengths, options)` | Starts with no evidence. It fails if there's no length, if a length or an option is out of range, or else if there are [too many combinations](#the-cap). |
