@@ -11,7 +11,8 @@ None.
 2. A call is safe under every survivor if it isn't marked as a probe, or if it costs from 1 up to
    the room and is made at that time. That's so even if each fixed window ends as much as my clock
    skew sooner or later.
-3. I'm never told to call before a wait that the service asked for is over, by a plan or by the room.
+3. I'm never told to call before a wait that the service asked for is over, by a plan or by the
+   room.
 4. An unrelated error teaches nothing about the quota.
 5. If my service's limits are an allowed combination, its clock is within my skew (by a steady
    amount, for a sliding window), and I report when each call was sent and answered, those limits
@@ -41,8 +42,6 @@ None.
 - Offsets whose windows coincide, as a minute's do at `0s` and `8h`, stay separate candidates.
 
 **Reports**
-- A refused or failed call uses no quota. One that got past the limiter and was charged, such as one
-  answered with a 404, should be reported as accepted.
 - Calls with the same time are taken in the order that they're reported.
 - `out_of_order` holds the last answer's time if the call was sent before that, and otherwise the
   call's own sending time. It comes before `total_cost_too_large`.
@@ -63,8 +62,8 @@ None.
 - A refusal that comes during a pause starts the pause again.
 - An acceptance that raises a survivor's lower bound resets the pause, even if it takes that bound
   past the upper one.
-- A combination's upper bounds needn't all be possible at once, but probes are timed as if they were.
+- A combination's upper bounds needn't all be possible at once, but probes are timed as if they
+  were.
 - Only the windows that survive at the time of asking can move the end of a probe's wait.
 - Every refusal passes the turn on, among the lengths that survive it, even one that comes during a
   pause or makes the learner start over. The first gives it to the shortest.
-- A call that costs more than every upper bound isn't rejected. It's planned as a probe.

@@ -1,7 +1,7 @@
 # ratelearner
 This Stet package is for programs that call a service which refuses excess calls without saying what
-its limit is. It works out the limit from the calls that are accepted and refused, and tells you when
-to make each call, so that you use nearly all of the quota and are seldom refused.
+its limit is. It works out the limit from the calls that are accepted and refused, and tells you
+when to make each call, so that you use nearly all of the quota and are seldom refused.
 
 You list the window lengths that seem plausible, such as a second, a minute and an hour. The learner
 tries each one as a *sliding* window, which always ends at the present, and as a *fixed* one, which
@@ -59,9 +59,65 @@ Still fits: 5 per sliding 2s
 ```
 
 Report a call as `:accepted` if the service charged for it, even if the answer was an error such as
-a 404. Report it as `:refused` if it was over the quota, as with a 429. Anything else, such as a lost
-connection, is an `:unrelated_error`. Give a wait of your own with one of those, or the next call
-may come at once.
+a 404. Report it as `:refused` if it was over the quota, as with a 429. Anything else, such as a
+lost connection, is an `:unrelated_error`. Give a wait of your own with one of those, or the next
+call may come at once.
+
+## Running the demo, the tests and the proofs
+Run these commands in this folder.
+
+| Command | What it does |
+|-|-|
+| `stet run demo/first.stet` | Runs the example above. |
+| `stet run demo/main.stet` | Runs the demo, which finds the same limit and prints each call on the way. |
+| `stet test` | Runs the tests in every .tests file. |
+| `stet test --thorough --scripts` | Runs them on more inputs, and also runs the scripts in test/. |
+| `stet prove --thorough` | Proves the claims. This takes a minute or two. |
+
+A change has to pass the last two.
+
+**tests/** holds ordinary tests, which see only what a user can and never wait in real time. They're
+worked examples, callers of simulated services, and a comparison with a slow model. The top of each
+file says what belongs there. Other tests are beside the code that they cover, as ratelearner.tests
+is. **test/** holds scripts, which are whole programs that run the package at full size and check
+that it stays fast. They only run with `--scripts`.
+
+## What's proved and what's only tested
+These are proved for every input. [The proofs in detail](#the-proofs-in-detail) has the full list.
+- A survivor's bounds hold exactly the quotas that explain your results since the learner last
+  started over, and it starts over only when nothing that you listed explains them.
+- A call that isn't marked as a probe is safe, and a safe call is held back only by a wait that the
+  service asked for, or while your clock is behind your own reports.
+- If the service has one limit that doesn't change, and you listed its window, that limit is never
+  ruled out and no safe call is refused. That rests on the three assumptions below.
+- No call is planned before the end of a wait that you reported, and an unrelated error teaches
+  nothing about the quota.
+- Probes come at just the times that [Probes](#probes) gives.
+
+These are only tested:
+- The learner finds a service's limits, uses nearly all of its quota, is seldom refused and notices
+  a raise within an hour. That's tested against simulated services. They and the slow model have
+  their own definitions of the windows.
+- `most_limits` changes no answer while one limit is enough.
+- The loop in [Sizing a batch](#sizing-a-batch) sends ten minutes' worth of items within fifteen,
+  with quotas from 1 to millions.
+- The defaults, the order of the survivors, the error that each failure gives and all the messages
+  are as they should be.
+- The learner stays fast at full size, and a settled one's stored refusals don't pile up. It's
+  proved that old calls are dropped.
+
+The figures in this file, including those for memory, were only measured.
+
+### What the proofs assume
+They assume three things about a real service. If one is false, the real limit may be ruled out, and
+safe calls may be refused.
+1. **Its quota is used by just the calls that this learner has recorded as accepted.** That's false
+   if another client or an earlier run of your program has used some. It's also false if a call was
+   charged, but you reported it as an unrelated error, as after a timeout, or its report failed.
+2. **It judged each call between the two times that you reported.** If you give no sending time,
+   that means just as it was answered.
+3. **Its clock is within `clock_skew` of yours.** With a fixed window, it may be off by a different
+   amount at each call. With a sliding one it has to be off by the same amount.
 
 ## Calls and options
 | Call | What it does |
@@ -82,9 +138,33 @@ may come at once.
 | `shortest_pause`, `longest_pause` | `1s`, `10m` | How long probes stop after a refusal. |
 | `most_limits` | `1` | The most limits that the service may have at once: 1, 2 or 3. Its type allows no other number, so check one from outside with `LimitCount.of(n)`. |
 
+## Limits
+- Use one learner for each quota, make one call at a time, and report them all. It knows nothing of
+  calls that are still in flight, or of other clients.
+- If the service has more limits than `most_limits`, two of the same length, a token bucket, or a
+  length or an offset that you didn't list, the learner may keep starting over, or settle on limits
+  that aren't the real ones. It still paces, with more refusals and fewer calls.
+- If your clock is set back, no call is planned until it reaches the latest report's time again,
+  however long that takes. To go on sooner, make a new learner, once `wait_until` has passed.
+- Some services give a reset time, in seconds since 1970. If you pass that as a wait, every call is
+  held for decades, and only a new learner clears it.
+- A call that's larger than the whole quota is planned as a probe, and holds up those that you've
+  queued behind it. With one such call in 200, 22% of the quota was used.
+- A service that charges for refusals can lock you out, since the probes keep its window full.
+  Against 5 per sliding hour, 5 calls of a possible 240 were accepted in two days.
+- A clock that drifts makes the learner start over against a long sliding window. `clock_skew`
+  doesn't help, since it only allows for the ends of fixed windows.
+- Memory is in proportion to the calls in your longest window. With a million of them, a whole
+  program took 46 MB, and 2 to 4 µs to plan and report each call.
+- Time is in proportion to the candidates. With four lengths and every minute of the day as an
+  offset, each call took up to 1 ms.
+- Once one limit isn't enough, time and memory can grow as the square of the candidates, or with
+  three limits as the cube, up to [the cap](#the-cap). List only the lengths and offsets that you
+  need.
+
 ## Sizing a batch
 If your service charges for each item, ask for the *room*, and send that many at once, with some
-extra to learn from. Here `send_batch` is your own call, like `call_service` above.
+extra to learn from. Here `send_batch` is your own call, like `call_service` in the first example.
 
 ```stet
 fn send_all(edit learner: Learner, items: Int, send_batch: fn(Int) -> (Outcome, Duration)) {
@@ -109,9 +189,10 @@ fn send_all(edit learner: Learner, items: Int, send_batch: fn(Int) -> (Outcome, 
 
 **A caller who never goes beyond the room never probes,** so its lower bounds stay at 0, and so does
 its room. This loop's extra doubles with each acceptance and halves otherwise, so its batches grow
-toward the quota. Against 10,000 items a minute it sent 1,000 items in 10 calls, and 100,000 in ten
-minutes and about 100 calls. Against 1 a minute it sends them one by one. If your service also has a
-largest batch, add that to the `min`. The loop is in demo/batches.stet.
+toward the quota. Against 10,000 items a minute it sent 1,000 items in 10 calls, and 100,000 within
+ten minutes. Those took 199 calls if the minute was sliding, and 60 if it was fixed. Against 1 a
+minute it sends them one by one. If your service also has a largest batch, add that to the `min`.
+The loop is in demo/batches.stet.
 
 The room is the least that any survivor's lower bound has left, after the accepted calls that may
 still count against it, allowing for `clock_skew`. It's 0 before any acceptance, during a wait that
@@ -126,7 +207,7 @@ For a service that may allow, say, 5 calls a second and also 100 a minute:
 ```stet
 var learner = Learner.new([1s, 10s, 1m, 1h], Options { clock_skew: 50ms, most_limits: 2 })
 
-// Plan and report the calls as above, and then:
+// Plan and report the calls as in the first example, and then:
 for combination in learner.combinations() {
   Console.print("{combination}")  // 5 per sliding 1s and 100 per sliding 60s
 }
@@ -270,31 +351,19 @@ over, and only probes were refused.
 - Without sending times, slow answers rule out the real limit again and again. With no skew, those
   runs started over up to 145 times and had up to 333 refusals, and some weren't probes.
 
-## Limits
-- Use one learner for each quota, make one call at a time, and report them all. It knows nothing of
-  calls that are still in flight, or of other clients.
-- If the service has more limits than `most_limits`, two of the same length, a token bucket, or a
-  length or an offset that you didn't list, the learner may keep starting over, or settle on limits
-  that aren't the real ones. It still paces, with more refusals and fewer calls.
-- If your clock is set back, no call is planned until it reaches the latest report's time again,
-  however long that takes. To go on sooner, make a new learner, once `wait_until` has passed.
-- Memory is in proportion to the calls in your longest window. With a million of them, a whole
-  program took 46 MB, and 2 to 4 µs to plan and report each call.
-- Time is in proportion to the candidates. With four lengths and every minute of the day as an
-  offset, each call took up to 1 ms.
-- Once one limit isn't enough, time and memory can grow as the square of the offsets, or with three
-  limits as the cube, up to [the cap](#the-cap). List only the offsets that you need.
-
-## What's proved
+## The proofs in detail
+The claims are on the functions in ratelearner.stet, and proved.stet has the laws that tie several
+calls together. They use these terms:
 - A quota *explains* an acceptance or a refusal if some timing of that call and the earlier ones
   gives that result. One timing needn't serve all the results.
 - A combination is *allowed* if it has up to `most_limits` listed windows, all of different lengths.
   It *fits* if some quotas explain every result since the learner last started over.
 - A call is *safe* if its cost, added to the accepted calls that may still count, is within every
   survivor's lower bound. That allows for each fixed window ending up to `clock_skew` sooner or
-  later.
+  later. In the claims this is `is_safe_despite_skew`. The one named `is_safe` leaves out the skew,
+  and so says less.
 
-What's said here about a real service rests on [three assumptions](#where-the-proofs-stop).
+What's said here about a real service rests on [three assumptions](#what-the-proofs-assume).
 
 **Learning**
 - `Learner.new` fails just when there's no length, a length or an option is out of range, or it's
@@ -338,31 +407,9 @@ What's said here about a real service rests on [three assumptions](#where-the-pr
   probe. So a call that costs from 1 up to the room is safe, even if it's made late, so long as no
   other is made first. A service accepts it on the same terms as any other safe call.
 
-## Where the proofs stop
-They assume three things about a real service. If one is false, the real limit may be ruled out, and
-safe calls may be refused.
-1. **Its quota is used by just the calls that this learner has recorded as accepted.** That's false
-   if another client or an earlier run of your program has used some. It's also false if a call was
-   charged, but you reported it as an unrelated error, as after a timeout, or its report failed.
-2. **It judged each call between the two times that you reported.** If you give no sending time,
-   that means just as it was answered.
-3. **Its clock is within `clock_skew` of yours.** With a fixed window, it may be off by a different
-   amount at each call. With a sliding one it has to be off by the same amount.
-
-Also:
+**Where they stop**
 - The proofs take `Window.counts` in src/window.stet as the meaning of a fixed and a sliding window.
 - A wait or a pause that would outlast the last `Moment`, in the year 20237, ends there.
 - Every index and sum is proved to be in range, except that overflow of `restarts` is checked at run
   time. Passing a cost of less than 1, such as a room of 0, is a panic. So is a `most_limits` other
   than 1, 2 or 3.
-
-## What's only tested
-- That the learner finds a service's limits, uses nearly all of its quota, is seldom refused and
-  notices a raise within an hour is tested against simulated services. They and a slow model have
-  their own definitions of the windows. The figures in this file were only measured.
-- That `most_limits` changes no answer while one limit is enough.
-- That the loop in [Sizing a batch](#sizing-a-batch) sends ten minutes' worth of items within
-  fifteen, with quotas from 1 to millions.
-- The defaults, the order of the survivors, which error a failure gives, and all the messages.
-- Memory and speed, which the scripts in test/ measure. It's proved that old calls are dropped, but
-  only tested that a settled learner's stored refusals don't pile up.

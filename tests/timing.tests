@@ -1,5 +1,5 @@
-// Lets the learner pace a caller of a service that judges each call at a moment that the caller
-// never sees, and by a clock of its own.
+// Generated runs against a service that judges each call at a moment that the caller never sees,
+// and by a clock of its own. They check what must hold in every run, and not how much gets through.
 import ratelearner { Learner, LimitCount, Options, Outcome, Window }
 
 // Times are counted in ticks, which are coarse so that calls often meet the very end of a window.
