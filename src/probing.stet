@@ -12,7 +12,8 @@ import ./evidence { Evidence }
 import ./ledger { Cost }
 import ./micros { Micros, end_of_time, moment_of }
 
-// How many pauses a probe may wait for a time at which it has a chance.
+// How many pauses an ordinary probe may wait for a time at which it has a chance, which is when
+// it's within all the upper bounds of some surviving combination.
 const patience = 4
 
 // A pause is short while it's at most this many times the shortest.
@@ -97,6 +98,7 @@ fn Probing.first_trial(
     }
   }
 
+  // If no trial will ever come, there's no need to work out its wait.
   ready = evidence.first_safe_or_trial(start, cost)
   if ready == end_of_time { return ready }
 
