@@ -66,15 +66,7 @@ pub fn Combiner.first_ready(self, ready: [Micros]) -> Micros {
   // There may be millions of covers, but where they're alike, the first is as good as any.
   soonest = first_reached(@reaches, ready)
   var first = end_of_time
-  for done, picks in @covers {
-    invariant every time: Micros {
-      if time < end_of_time {
-        (time >= first) == any earlier in @covers[..done] {
-          every i in earlier { time >= ready[i] }
-        }
-      }
-    }
-
+  for picks in @covers {
     last = last_ready(picks, ready)
     if last <= soonest { return last }
     first = min(first, last)

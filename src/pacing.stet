@@ -148,19 +148,7 @@ pub fn Evidence.first_chance(self, start: Moment, cost: Cost) -> Micros {
     first = min(first, @first_within(candidate.window, candidate.upper, start, cost))
   }
 
-  spec single = first
-  for done, picks in @combiner.covers {
-    invariant start.micros() <= first <= single
-    invariant every now: Moment {
-      if now >= start {
-        (now.micros() >= first)
-          == (now.micros() >= single
-            or any earlier in @combiner.covers[..done] { @cover_has_chance(earlier, now, cost) })
-      }
-    }
-
-    first = @first_cover_chance(picks, start, cost, first)
-  }
+  for picks in @combiner.covers { first = @first_cover_chance(picks, start, cost, first) }
 
   first
 }

@@ -263,6 +263,7 @@ proof fn quota_survives(known: Knowledge, i: Int, quota: Quota) {
   } by {
     survivor_is_listed(known, windows)
     if known.combiner.covers.is_empty() {
+      // A single limit can have just the quotas that its candidate admits.
       single_can_have(known, candidate, quota)
     } else {
       spec picks = picks_of(windows, known.candidates)
